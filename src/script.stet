@@ -1,0 +1,72 @@
+// The order and the pace in which birds head for the chimney: bursts, with lulls between them.
+import math { pi }
+import random { Rng }
+import ./difficulty { Difficulty }
+import ./roost { FlockSize, Move }
+import ./timing { frames_per_second }
+
+// The flock has this long to form its funnel before the first burst.
+const gathering_seconds = 5.0
+
+// One bird's move, to begin `wait` frames after the move before it.
+pub data Cue { wait: Int, move: Move }
+
+pub fn write(flock_size: FlockSize, difficulty: Difficulty, edit rng: Rng) -> List<Cue> {
+  // Every bird gets its turn to go in.
+  claim result.count(cue => cue.move is :entry) == flock_size
+
+  var cues = List<Cue>(), left: Int = flock_size
+  while left > 0 {
+    invariant cues.count(cue => cue.move is :entry) + left == flock_size
+
+    lull = if cues.is_empty() { gathering_seconds } else { difficulty.lull * (0.6 + rng.float()) }
+    entries = min(left, burst_size(flock_size, difficulty, edit rng))
+    moves = burst_moves(entries, difficulty, edit rng)
+    cues.append(paced(moves, lull, difficulty, edit rng))
+    left -= entries
+  }
+
+  cues
+}
+
+// A small flock gets smaller bursts, so that it too goes in by several.
+fn burst_size(flock_size: FlockSize, difficulty: Difficulty, edit rng: Rng) -> Int {
+  claim result >= 1
+
+  typical = min(difficulty.burst, flock_size.ceil_div(3))
+  rng.between(typical.ceil_div(2), typical + typical / 2)
+}
+
+// Every burst has both kinds of feint. It ends with an entry, so a bird is left to make each feint.
+fn burst_moves(entries: Int, difficulty: Difficulty, edit rng: Rng) -> List<Move> {
+  require entries >= 1
+  claim result.count(move => move is :entry) == entries
+
+  var moves = List.filled(entries - 1, Move.entry)
+  moves.grow_by((entries * difficulty.false_dives).ceil_div(100), :false_dive)
+  moves.grow_by((entries * difficulty.passes).ceil_div(100), :pass_behind)
+  rng.shuffle(edit moves)
+  moves.push(:entry)
+  moves
+}
+
+// Spaces out a burst's moves, so that it swells to about the entry limit and then dies away. This
+// only sets the pace. It's the Roost that enforces the limit.
+fn paced(moves: [Move], lull: F64, difficulty: Difficulty, edit rng: Rng) -> List<Cue> {
+  claim result.count(cue => cue.move is :entry) == moves.count(move => move is :entry)
+
+  moves_per_entry = 1.0 + F64(difficulty.false_dives + difficulty.passes) / 100.0
+  peak_rate = F64(difficulty.entry_limit) * moves_per_entry * (0.75 + 0.45 * rng.float())
+  var cues = List<Cue>(), seconds = lull, previous_frame = 0
+  for index, move in moves {
+    invariant cues.count(cue => cue.move is :entry) == moves[..index].count(each => each is :entry)
+
+    frame = (seconds * F64(frames_per_second)).to_int() else panic("a burst lasts only seconds")
+    cues.push(Cue { wait: frame - previous_frame, move })
+    previous_frame = frame
+    swell = (pi * (F64(index) + 0.5) / F64(moves.size)).sin()
+    seconds += (0.3 + 1.4 * rng.float()) / (peak_rate * (0.3 + 0.7 * swell))
+  }
+
+  cues
+}
