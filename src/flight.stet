@@ -1,0 +1,133 @@
+// Plays a clip frame by frame. The script says when a bird should dive, the Roost says whether it
+// may, and each bird then flies as the Roost's record of it says.
+import random { Rng }
+import ./chimney { Chimney }
+import ./difficulty { Difficulty }
+import ./flocking { Bird }
+import ./roost { FlockSize, Move, Roost }
+import ./route { Route }
+import ./script { Cue }
+import ./timing { frames_per_second }
+
+// A bird this many meters from the mouth can reach it on time at a natural speed.
+const best_diving_distance: F32 = 4.8
+
+// All that decides what happens in a clip.
+pub data Setup { flock_size: FlockSize, chimney: Chimney, difficulty: Difficulty, seed: Int }
+
+pub type Flight {
+  pub readonly setup: Setup,
+  pub readonly roost: Roost,
+  pub readonly routes: List<Route>,  // Every dive so far, in order.
+  birds: List<Bird>,                 // By id, as in the Roost.
+  latest_route: Map<Int, Int>,       // From a bird's id to a position in `routes`.
+  cues: List<Cue>,                   // The rest of the script, with the next cue last.
+  waited: Int,                       // Frames since the last cue was played.
+  rng: Rng,
+}
+  claim @roost.flock_size == @setup.flock_size and @roost.difficulty == @setup.difficulty
+  claim @birds.size == @setup.flock_size
+
+// Plays a whole clip, and shows `watch` each frame. The clip ends on a whole second, after the sky
+// has been empty for at least one.
+pub fn play<E>(setup: Setup, watch: fn(Flight) fails E) -> Flight {
+  claim if succeeds {
+    result.setup == setup and result.roost.inside() == setup.flock_size
+  }
+
+  var flight = Flight(setup), empty_frames = 0
+  loop {
+    invariant flight.setup == setup
+
+    watch(flight)
+    if flight.roost.in_air() == 0 {
+      empty_frames += 1
+      ends_second = (flight.roost.frame + 1) % frames_per_second == 0
+      if ends_second and empty_frames > frames_per_second { return flight }
+    }
+
+    flight.advance()
+  }
+}
+
+fn Flight.new(setup: Setup) -> Flight {
+  claim result.setup == setup
+
+  var rng = random.new(setup.seed)
+  birds = List.filled_by(setup.flock_size, _ => Bird.arriving(setup.flock_size, edit rng))
+  cues = script.write(setup.flock_size, setup.difficulty, edit rng).reversed()
+  roost = Roost(setup.flock_size, setup.difficulty)
+  Flight { setup, roost, routes: [], birds, latest_route: Map(), cues, waited: 0, rng }
+}
+
+// Returns the birds to draw in this frame.
+pub fn Flight.birds_in_air(self) -> List<Bird> {
+  claim result.size + @roost.inside() == @setup.flock_size
+
+  var birds = List<Bird>()
+  for id, activity in @roost.birds {
+    invariant birds.size == @roost.birds[..id].count(each => each is not :inside(_))
+
+    if activity is not :inside(_) { birds.push(@birds[id]) }
+  }
+
+  birds
+}
+
+fn Flight.advance(edit self) {
+  claim @setup == old @setup
+
+  @move_birds(@roost.frame + 1)
+  @roost.advance()
+  @waited += 1
+
+  // A cue that can't be played yet holds up the rest, and is tried again in the next frame.
+  while @cues.last() is some(cue) and @waited >= cue.wait and @release(cue.move) {
+    _ = @cues.pop()
+    @waited = 0
+  }
+}
+
+fn Flight.move_birds(edit self, frame: Int) {
+  var circling = List<Int>()
+  for id, activity in @roost.birds {
+    match activity {
+      :circling => circling.push(id)
+      :entering(_) | :feinting(_) => {
+        route = @latest_route.get(id) else panic("a diving bird has a route")
+        @birds[id] = @routes[route].carry(@birds[id], frame)
+      }
+      :inside(_) => {}
+    }
+  }
+
+  for index, bird in flocking.fly(circling.map(id => @birds[id]), frame) {
+    @birds[circling[index]] = bird
+  }
+}
+
+// Sends a bird on this move. Returns false if none is circling, or the entry limit has been
+// reached.
+fn Flight.release(edit self, move: Move) -> Bool {
+  id = @best_placed() else return false
+  if not @roost.release(id, move) { return false }
+
+  @latest_route[id] = @routes.size
+  @routes.push(Route(move, @birds[id], @roost.frame, @setup.chimney, edit @rng))
+  true
+}
+
+// Returns the circling bird that's best placed to dive.
+fn Flight.best_placed(self) -> Size? {
+  var best: Size? = none, least_error = F32.infinity()
+  for id, activity in @roost.birds {
+    if activity is not :circling { continue }
+    error = (@birds[id].position.length() - best_diving_distance).abs()
+    if error < least_error {
+      best = id
+      least_error = error
+    }
+  }
+
+  best
+}

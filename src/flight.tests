@@ -1,0 +1,56 @@
+import shading { Vec3 }
+
+// A small flock, as generated tests can afford.
+data SmallSetup { flock_size: SmallFlock, chimney: Chimney, difficulty: Difficulty, seed: Int }
+type SmallFlock = Int where 1 <= it <= 12
+
+// Watches a clip as a perfect observer would, from the birds' positions alone, and compares what it
+// sees with the record.
+fn observe(setup: Setup) {
+  var before = List<Vec3>(), vanished = List<Int?>(), passes = 0
+  vanished.grow_to(setup.flock_size, none)
+  finished = play(setup, flight => {
+    for id, was in before {
+      now = flight.birds[id].position
+      expect (now - was).length() < 0.7  // No bird jumps: this is 17.5 meters a second.
+      if was.y > 0 and now.y <= 0 {
+        expect setup.chimney.hides(now)
+        if now.xz().length() < setup.chimney.mouth_radius() {
+          expect vanished[id] is none
+          vanished[id] = flight.roost.frame
+        } else {
+          passes += 1
+        }
+      }
+    }
+
+    expect flight.birds_in_air().size == vanished.count(frame => frame is none)
+    before = flight.birds.map(bird => bird.position)
+  })
+
+  entries = vanished.map(frame => frame else panic("every bird goes in"))
+  expect finished.roost.birds == entries.map(frame => roost.Activity.inside(frame))
+  expect finished.routes.count(route => route.move is :pass_behind) == passes
+  expect finished.routes.filter(route => route.move is :entry).map(route => route.at_rim)
+    == entries.sorted()
+  for start in entries {
+    expect entries.count(frame => start <= frame < start + 25) <= setup.difficulty.entry_limit
+  }
+
+  expect finished.cues.is_empty()
+  expect (finished.roost.frame + 1) % 25 == 0
+  expect entries.all(frame => frame + 25 <= finished.roost.frame)
+}
+
+test "the record agrees with what the birds are seen to do" (small: SmallSetup) {
+  set_time_limit(120s)
+  SmallSetup { flock_size, chimney, difficulty, seed } = small
+  observe(Setup { flock_size, chimney, difficulty, seed })
+}
+
+test "it also agrees in a flock that's large enough to reach the entry limit" {
+  set_time_limit(120s)
+  (difficulty, flock_size) =
+    each((Difficulty.easy, 40), (:medium, 90), (:hard, 150), (:expert, 250))
+  observe(Setup { flock_size, chimney: each(Chimney.all), difficulty, seed: 1 })
+}
