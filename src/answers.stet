@@ -1,0 +1,119 @@
+// What really happened in each second of a clip, and which seconds were the hardest to count.
+import ./flight { Flight }
+import ./roost { Activity, Roost }
+import ./route { Route }
+import ./timing { frames_per_second }
+
+const most_moments = 5
+
+// Entries this many frames apart, or fewer, tend to be seen as one bird.
+const bunched_frames = 1
+
+// The count for one second. `inside` and `in_air` are as of its last frame.
+pub data Count { entries: Size, inside: Size, in_air: Size }
+
+// What could mislead a counter in one second. `bunched` is how many entries came close to another.
+pub data Distractions { false_dives: Size, passes: Size, bunched: Size }
+
+pub data Second { number: Int, count: Count, distractions: Distractions }
+
+// Returns every second of a clip that has been played.
+pub fn seconds(flight: Flight) -> List<Second> {
+  claim result.map(second => second.count) == counts(flight.roost)
+
+  var all = List<Second>()
+  for number, count in counts(flight.roost) {
+    all.push(Second { number, count, distractions: distractions_in(flight.routes, number) })
+  }
+
+  all
+}
+
+// How many birds were inside when this second began.
+spec fn inside_before(birds: [Activity], second: Int) -> Int {
+  birds.count(bird => bird is :inside(frame) and frame < second * frames_per_second)
+}
+
+spec fn is_true_count(count: Count, record: Roost, second: Int) -> Bool {
+  count.inside == inside_before(record.birds, second + 1)
+    and count.entries == count.inside - inside_before(record.birds, second)
+    and count.entries <= record.difficulty.entry_limit
+    and count.inside + count.in_air == record.flock_size
+}
+
+fn counts(record: Roost) -> List<Count> {
+  claim every second, count in result { is_true_count(count, record, second) }
+  claim result.sum(count => count.entries) == record.inside()
+
+  var all = List<Count>()
+  for second in 0..record.frame / frames_per_second + 1 {
+    invariant all.size == second
+    invariant every earlier, count in all { is_true_count(count, record, earlier) }
+    invariant all.sum(count => count.entries) == inside_before(record.birds, second)
+
+    all.push(count_in(record, second))
+  }
+
+  all
+}
+
+fn count_in(record: Roost, second: Size) -> Count {
+  claim is_true_count(result, record, second)
+
+  start = second * frames_per_second
+  end = start + frames_per_second
+  prove record.birds.count(bird => roost.enters_in_second(bird, start))
+    <= record.difficulty.entry_limit
+  Count {
+    entries: record.birds.count(bird => bird is :inside(frame) and start <= frame < end),
+    inside: record.birds.count(bird => bird is :inside(frame) and frame < end),
+    in_air: record.birds.count(bird => not (bird is :inside(frame) and frame < end)),
+  }
+}
+
+// Returns the dives that reach the rim during this second. `routes` must be in order of time.
+pub fn routes_in(routes: [Route], second: Int) -> [Route] {
+  routes_between(routes, second * frames_per_second, (second + 1) * frames_per_second)
+}
+
+fn routes_between(routes: [Route], start: Int, end: Int) -> [Route] {
+  later = routes[routes.partition_point(route => route.at_rim < start)..]
+  later[..later.partition_point(route => route.at_rim < end)]
+}
+
+fn distractions_in(routes: [Route], second: Int) -> Distractions {
+  dives = routes_in(routes, second)
+  Distractions {
+    false_dives: dives.count(route => route.move is :false_dive),
+    passes: dives.count(route => route.move is :pass_behind),
+    bunched: dives.count(
+      route => route.move is :entry and entries_around(routes, route.at_rim) > 1
+    ),
+  }
+}
+
+fn entries_around(routes: [Route], frame: Int) -> Size {
+  nearby = routes_between(routes, frame - bunched_frames, frame + bunched_frames + 1)
+  nearby.count(route => route.move is :entry)
+}
+
+// How many birds reached the rim. A counter who took them all for entries would say this.
+pub fn Second.apparent_entries(self) -> Int {
+  @count.entries + @distractions.false_dives + @distractions.passes
+}
+
+// How hard the second is to count. A pass weighs most, since that bird does vanish for a moment.
+// Entries that come one at a time only matter when there's something to tell them from.
+pub fn Second.confusion(self) -> Int {
+  misleading = 4 * @distractions.passes + 3 * @distractions.false_dives + @distractions.bunched
+  if misleading == 0 { 0 } else { misleading + @count.entries }
+}
+
+// Returns the seconds that are hardest to count, the worst first. Of two that tie, the earlier
+// wins.
+pub fn confusing_moments(all: [Second]) -> List<Second> {
+  var moments = all.filter(second => second.confusion() > 0)
+  moments.sort_by(second => -second.confusion())
+  moments.truncate(most_moments)
+  moments
+}
