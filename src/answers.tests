@@ -1,7 +1,5 @@
-import ./chimney { Chimney }
 import ./difficulty { Difficulty }
 import ./flight { Setup }
-import ./roost { Move }
 
 test "each second matches a plain count of the dives" (difficulty: Difficulty, seed: Int) {
   set_time_limit(120s)

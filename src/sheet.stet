@@ -1,0 +1,86 @@
+// The answer sheet, as plain text.
+import ./answers { Second }
+import ./flight { Flight, Setup }
+import ./timing { clock }
+
+pub fn text(played: Flight) -> Text {
+  seconds = answers.seconds(played)
+  var lines: List<Text> = [
+    "Roost counting practice: answer sheet",
+    options(played.setup),
+    "",
+    headline(played, seconds),
+    totals(played.setup, seconds),
+    "",
+    "Most confusing moments",
+  ]
+
+  for index, moment in answers.confusing_moments(seconds) {
+    lines.push("{index + 1}. {clock(moment.number)}  {verdict(moment)} {reasons(moment)}.")
+  }
+
+  lines.push("")
+  lines.push("Second by second. Inside and In air are as of the second's end.")
+  lines.push(row(["Time", "Entries", "False dives", "Passes", "Inside", "In air"]))
+  for second in seconds { lines.push(second_row(second)) }
+  lines.join("\n") + "\n"
+}
+
+// The options that make this clip again.
+pub fn options(setup: Setup) -> Text {
+  "--birds {setup.flock_size} --chimney {setup.chimney.name} --difficulty {setup.difficulty.name}"
+    + " --seed {setup.seed}"
+}
+
+pub fn headline(played: Flight, seconds: [Second]) -> Text {
+  "True count: {played.roost.inside().with_noun("swift", "swifts")} in {clock(seconds.size)}"
+}
+
+pub fn totals(setup: Setup, seconds: [Second]) -> Text {
+  peak = seconds.map(second => second.count.entries).max() else panic("a clip is never empty")
+  feints = [
+    false_dives(seconds.sum(second => second.distractions.false_dives)),
+    passes(seconds.sum(second => second.distractions.passes)),
+  ]
+  "Busiest second: {peak} in (limit {setup.difficulty.entry_limit})."
+    + " Not counted: {feints.join(" and ")}."
+}
+
+// Sets what a moment looks like beside the truth.
+pub fn verdict(moment: Second) -> Text {
+  "{moment.apparent_entries()} reached the rim, {moment.count.entries} went in:"
+}
+
+// Says what made a moment confusing.
+pub fn reasons(moment: Second) -> Text {
+  found = moment.distractions
+  var parts = List<Text>()
+  if found.false_dives > 0 { parts.push(false_dives(found.false_dives)) }
+  if found.passes > 0 { parts.push(passes(found.passes)) }
+  if found.bunched > 0 {
+    parts.push(found.bunched.with_noun("bunched entry", "bunched entries"))
+  }
+
+  parts.join(", ")
+}
+
+fn false_dives(count: Int) -> Text { count.with_noun("false dive", "false dives") }
+
+fn passes(count: Int) -> Text { count.with_noun("pass behind", "passes behind") }
+
+fn second_row(second: Second) -> Text {
+  cells = row([
+    clock(second.number),
+    "{second.count.entries}",
+    "{second.distractions.false_dives}",
+    "{second.distractions.passes}",
+    "{second.count.inside}",
+    "{second.count.in_air}",
+  ])
+  if second.count.entries == 0 { cells } else { "{cells}  {"#".repeat(second.count.entries)}" }
+}
+
+fn row(cells: [Text]) -> Text {
+  widths = [6, 7, 11, 6, 7, 7]
+  List.filled_by(cells.size, index => cells[index].pad_start(widths[index])).join("  ")
+}
