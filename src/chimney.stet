@@ -21,8 +21,5 @@ pub fn magnification(position: Vec3) -> F32 { viewer_distance / (viewer_distance
 // Returns where a position seems to be, in meters to the right of the mouth's center and above it.
 pub fn project(position: Vec3) -> Vec2 { position.xy() * magnification(position) }
 
-// Returns whether the stack covers this position, as the viewer sees it.
-pub fn Chimney.hides(self, position: Vec3) -> Bool {
-  seen = project(position)
-  seen.y < 0 and seen.x.abs() < @width / 2
-}
+// Returns whether the stack covers this point of the view.
+pub fn Chimney.covers(self, point: Vec2) -> Bool { point.y < 0 and point.x.abs() < @width / 2 }

@@ -1,4 +1,5 @@
 import shading { Vec3 }
+import ./chimney { project }
 
 // A small flock, as generated tests can afford.
 data SmallSetup { flock_size: SmallFlock, chimney: Chimney, difficulty: Difficulty, seed: Int }
@@ -14,7 +15,7 @@ fn observe(setup: Setup) {
       now = flight.birds[id].position
       expect (now - was).length() < 0.7  // No bird jumps: this is 17.5 meters a second.
       if was.y > 0 and now.y <= 0 {
-        expect setup.chimney.hides(now)
+        expect setup.chimney.covers(project(now))
         if now.xz().length() < setup.chimney.mouth_radius() {
           expect vanished[id] is none
           vanished[id] = flight.roost.frame

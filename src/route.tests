@@ -1,3 +1,4 @@
+import ./chimney { project }
 import ./flocking { lowest_circling }
 
 // Returns each frame's position for a bird that starts anywhere that a circling bird could be.
@@ -21,7 +22,7 @@ test "an entry stays above the rim until its last frame, when it's in the flue" 
   expect positions[..approach_frames].all(position => position.y > 0)
 
   last = positions[approach_frames]
-  expect chimney.hides(last) and last.xz().length() < chimney.mouth_radius()
+  expect chimney.covers(project(last)) and last.xz().length() < chimney.mouth_radius()
 }
 
 test "a false dive skims the rim without going below it, and climbs away" (
@@ -41,8 +42,8 @@ test "a pass vanishes as an entry would, but stays behind the stack and comes ba
 ) {
   positions = path(:pass_behind, chimney, seed)
   expect positions.size == approach_frames + recovery_frames + 1
-  expect positions.find_where(position => chimney.hides(position)) == approach_frames
-  expect positions.count(position => chimney.hides(position)) >= 3
+  expect positions.find_where(position => chimney.covers(project(position))) == approach_frames
+  expect positions.count(position => chimney.covers(project(position))) >= 3
   expect positions.all(position => position.y > 0 or position.z > chimney.width / 2)
   expect positions[positions.size - 1].y >= lowest_circling
 }
