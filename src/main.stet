@@ -1,27 +1,51 @@
-// The roost command: reads the trainer's options, and prints the answer sheet.
+// The roost command: reads the trainer's options, and saves a clip or prints its answer sheet.
 import cli
 import io
 import ./chimney { Chimney }
+import ./clip_folder
 import ./difficulty { Difficulty }
 import ./flight { Setup }
+import ./picture { Resolution }
 import ./roost { FlockSize }
 import ./sheet
+import ./timing { frames_per_second }
 
 // Makes a practice clip of swifts going to roost in a chimney, with its answer sheet.
 data Options {
-  birds: FlockSize,                  // how many swifts are in the flock
-  chimney: Chimney = :school,        // where they roost
+  birds: FlockSize,  // how many swifts are in the flock
+  chimney: Chimney = :school,  // where they roost
   difficulty: Difficulty = :medium,  // how hard they are to count
-  seed: Int = 1,                     // another number gives another clip
+  seed: Int = 1,  // another number gives another clip
+  out: cli.File?,  // a new folder for the clip. Without it, only the answer sheet is printed
+  size: Resolution = :small,  // 160, 640, 960, 1280 or 1920 pixels wide
 }
 
-Options is cli.Cli { chimney as "--chimney", difficulty as "--difficulty" }
+Options is cli.Cli {
+  chimney as "--chimney", difficulty as "--difficulty", out as "-o --out FOLDER", size as "--size"
+}
+
+fn run(options: Options) {
+  setup = Setup {
+    flock_size: options.birds,
+    chimney: options.chimney,
+    difficulty: options.difficulty,
+    seed: options.seed,
+  }
+
+  if options.out is some(folder) {
+    // This leaves out the count, since volunteers may be watching.
+    frames = clip_folder.save(folder.path(), setup, options.size)
+    Console.print(
+      "Saved {frames} frames, to play at {frames_per_second} a second, and the answers."
+    )
+  } else {
+    io.with_stdout(add => add(sheet.text(flight.play(setup, _ => {}))))
+  }
+}
 
 fn main() -> u8 {
   options = cli.read<Options>("roost") catch e { return cli.report(e) }
-  Options { birds, chimney, difficulty, seed } = options
-  played = flight.play(Setup { flock_size: birds, chimney, difficulty, seed }, _ => {})
-  io.with_stdout(add => add(sheet.text(played))) catch e { return io.report(1, "roost: {e}") }
+  run(options) catch e { return io.report(1, "roost: {e}") }
 
   0
 }

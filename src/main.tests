@@ -1,5 +1,7 @@
 // These tests run the real main on a simulated machine.
-import server/scenarios { run_command }
+import server/scenarios {
+  CommandResult, main_host, read_file, read_file_bytes, run_command, start_command, write_file,
+}
 
 fn with_tool(scene: fn()) { scenarios.run(main, autostart: false, scene) }
 
@@ -39,5 +41,61 @@ test "bad options are refused" with scenarios {
   with_tool(() => {
     run = run_command(arguments)
     expect run.exit_code == 2 and run.stdout == "" and run.stderr.starts_with("roost: ")
+  })
+}
+
+const tiny_clip = "--birds 1 --size tiny --out clip"
+
+fn frame_file(frame: Int) -> List<u8>? { read_file_bytes("clip/frames/{frame.zero_pad(6)}.ppm") }
+
+// Returns whether the folder has exactly the frames that its answer sheet describes.
+fn is_whole_clip() -> Bool {
+  printed = read_file("clip/answers.txt") else return false
+  frames = 25 * table_rows(printed).size
+  frame_file(frames) is none
+    and List
+      .filled_by(frames, frame => frame_file(frame)?.size)
+      .all(size => size == 14 + 160 * 90 * 3)
+}
+
+test "a saved clip has 25 frames for each second of the sheet that would be printed"
+    with scenarios {
+  with_tool(() => {
+    printed = run_command("--birds 1").stdout
+    frames = 25 * table_rows(printed).size
+    expect run_command(tiny_clip) == CommandResult {
+      stdout: "Saved {frames} frames, to play at 25 a second, and the answers.\n",
+    }
+
+    expect read_file("clip/answers.txt") == printed
+    expect is_whole_clip()
+  })
+}
+
+test "a folder that holds anything is left alone" with scenarios {
+  with_tool(() => {
+    write_file("clip/answers.txt", "earlier")
+    run = run_command(tiny_clip)
+    expect run.exit_code == 1 and run.stderr.contains("empty")
+    expect read_file("clip/answers.txt") == "earlier" and frame_file(0) is none
+  })
+}
+
+test "a disk that fills up leaves no answer sheet" with scenarios {
+  with_tool(() => {
+    main_host().edit_disk(disk => { disk.free_bytes = 1_000_000 })
+    expect run_command(tiny_clip).exit_code == 1
+    expect frame_file(0) is not none and read_file("clip/answers.txt") is none
+  })
+}
+
+test "of two runs into one folder at once, one makes its clip and the other is refused"
+    with scenarios {
+  with_tool(() => {
+    first = start_command(tiny_clip)
+    second = start_command("{tiny_clip} --difficulty expert")
+    codes = [first.wait_for_exit(1h), second.wait_for_exit(1h)]
+    expect codes == [0, 1] or codes == [1, 0]
+    expect is_whole_clip()
   })
 }
