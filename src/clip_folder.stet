@@ -5,6 +5,7 @@ import io
 import ./camera { Camera, Shot }
 import ./flight { Flight, Setup }
 import ./picture { Resolution }
+import ./poster
 import ./sheet
 
 // This many frames are drawn and saved side by side.
@@ -51,5 +52,6 @@ fn save_shots(folder: Path, lens: Camera, shots: [Shot]) {
 }
 
 fn save_answers(folder: Path, played: Flight) {
+  io.save("{folder}/answers.svg", poster.svg(played))
   io.save("{folder}/answers.txt", sheet.text(played))
 }

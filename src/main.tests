@@ -68,6 +68,7 @@ test "a saved clip has 25 frames for each second of the sheet that would be prin
     }
 
     expect read_file("clip/answers.txt") == printed
+    expect read_file("clip/answers.svg") is some(svg) and svg.contains("True count: 1 swift in ")
     expect is_whole_clip()
   })
 }
@@ -86,6 +87,7 @@ test "a disk that fills up leaves no answer sheet" with scenarios {
     main_host().edit_disk(disk => { disk.free_bytes = 1_000_000 })
     expect run_command(tiny_clip).exit_code == 1
     expect frame_file(0) is not none and read_file("clip/answers.txt") is none
+    expect read_file("clip/answers.svg") is none
   })
 }
 

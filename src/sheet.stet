@@ -16,7 +16,9 @@ pub fn text(played: Flight) -> Text {
   ]
 
   for index, moment in answers.confusing_moments(seconds) {
-    lines.push("{index + 1}. {clock(moment.number)}  {verdict(moment)} {reasons(moment)}.")
+    lines.push(
+      "{index + 1}. {clock(moment.number)}  {verdict(moment)}: {reasons(moment).join(", ")}."
+    )
   }
 
   lines.push("")
@@ -48,11 +50,11 @@ pub fn totals(setup: Setup, seconds: [Second]) -> Text {
 
 // Sets what a moment looks like beside the truth.
 pub fn verdict(moment: Second) -> Text {
-  "{moment.apparent_entries()} reached the rim, {moment.count.entries} went in:"
+  "{moment.apparent_entries()} reached the rim, {moment.count.entries} went in"
 }
 
 // Says what made a moment confusing.
-pub fn reasons(moment: Second) -> Text {
+pub fn reasons(moment: Second) -> List<Text> {
   found = moment.distractions
   var parts = List<Text>()
   if found.false_dives > 0 { parts.push(false_dives(found.false_dives)) }
@@ -61,7 +63,7 @@ pub fn reasons(moment: Second) -> Text {
     parts.push(found.bunched.with_noun("bunched entry", "bunched entries"))
   }
 
-  parts.join(", ")
+  parts
 }
 
 fn false_dives(count: Int) -> Text { count.with_noun("false dive", "false dives") }
