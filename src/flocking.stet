@@ -56,8 +56,11 @@ pub fn fly(birds: [Bird], frame: Int) -> List<Bird> {
   // In a dense flock, a bird can't see as far.
   sight = 1.4 / crowding(birds.size).pow(1.0 / 3.0)
   neighbors = Neighbors(birds.map(bird => bird.position), sight)
+
+  // A large flock packs closer, or it would press itself flat against the bottom of the funnel.
+  wariness = 1 / crowding(birds.size).powi(2)
   parallel.map(birds, bird => {
-    bird.accelerated(follow_neighbors(bird, birds, neighbors) + funnel.attract(bird))
+    bird.accelerated(follow_neighbors(bird, birds, neighbors, wariness) + funnel.attract(bird))
   })
 }
 
@@ -71,7 +74,7 @@ fn funnel_height(birds: Size) -> F32 {
 fn radius_at(height: F32) -> F32 { 1.2 + 14 * height / (height + 9) }
 
 // The three rules of a flock: keep your distance, match your neighbors' course, and stay with them.
-fn follow_neighbors(bird: Bird, birds: [Bird], neighbors: Neighbors) -> Vec3 {
+fn follow_neighbors(bird: Bird, birds: [Bird], neighbors: Neighbors, wariness: F32) -> Vec3 {
   var count = 0, apart = Vec3.zero(), course = Vec3.zero(), together = Vec3.zero()
   neighbors.each_near(bird.position, index => {
     offset = birds[index].position - bird.position
@@ -86,7 +89,7 @@ fn follow_neighbors(bird: Bird, birds: [Bird], neighbors: Neighbors) -> Vec3 {
 
   if count == 0 { return Vec3.zero() }
 
-  apart * 1.1 + (course * 2.5 + together * 5) / F32(count)
+  apart * (1.1 * wariness) + (course * 2.5 + together * 5) / F32(count)
 }
 
 fn Funnel.attract(self, bird: Bird) -> Vec3 {

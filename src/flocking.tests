@@ -32,7 +32,7 @@ fn reaction(offset: Vec3, velocity: Vec3) -> Vec3 {
   }
 
   other = Bird { ..bird, position: offset, velocity }
-  follow_neighbors(bird, [bird, other], Neighbors([bird.position, other.position], 1.4))
+  follow_neighbors(bird, [bird, other], Neighbors([bird.position, other.position], 1.4), 1)
 }
 
 test "a bird avoids a close neighbor, joins a farther one, and turns with either" {
