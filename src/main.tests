@@ -24,6 +24,7 @@ test "the printed sheet accounts for every bird, within the limit" with scenario
     }
 
     expect total == 90
+    expect run.stdout.lines().count(line => line.contains(" reached the rim, ")) == 5
   })
 }
 

@@ -86,3 +86,15 @@ fn row(cells: [Text]) -> Text {
   widths = [6, 7, 11, 6, 7, 7]
   List.filled_by(cells.size, index => cells[index].pad_start(widths[index])).join("  ")
 }
+
+test "a moment and its row say what happened in that second" {
+  moment = Second {
+    number: 72,
+    count: answers.Count { entries: 6, inside: 40, in_air: 60 },
+    distractions: answers.Distractions { false_dives: 1, passes: 2, bunched: 4 },
+  }
+
+  expect verdict(moment) == "9 reached the rim, 6 went in"
+  expect reasons(moment) == ["1 false dive", "2 passes behind", "4 bunched entries"]
+  expect second_row(moment).words().list() == ["1:12", "6", "1", "2", "40", "60", "######"]
+}
