@@ -16,3 +16,20 @@
    goes down the chimney, and a bird that only seemed to go in comes back into view.
 5. The same options always give the same clip.
 6. An answer sheet is never left beside frames that are incomplete or from another clip.
+
+## Other rules
+- A bird counts in the first frame in which its body is below the rim. A false dive or a pass is
+  listed in the second in which it reaches the rim.
+- The flock has five seconds to gather before the first dive. A clip ends on a whole second, after
+  at least one of empty sky.
+- Each burst's false dives and passes are rounded up, so every burst has both, and a small flock
+  gets more than README.md's rates.
+- A moment is one second on the clock. It scores 4 for each pass, 3 for each false dive, 1 for each
+  entry, and 1 more for each bunched entry, which is one within a frame of another. A tie goes to the
+  earlier second. A second with no pass, false dive or bunched entry is never listed, so a very
+  small flock may have fewer than five moments.
+- The top of a large funnel is outside the picture. Those birds are still in the air.
+- `--size` changes nothing but the pixels.
+- Saving a clip doesn't print its count, in case volunteers are watching.
+- A run that fails or is stopped leaves the frames that it had saved. The folder has to be emptied
+  before it's used again.
