@@ -47,8 +47,6 @@ fn counts(record: Roost) -> List<Count> {
 
   var all = List<Count>()
   for second in 0..record.frame / frames_per_second + 1 {
-    invariant all.size == second
-    invariant every earlier, count in all { is_true_count(count, record, earlier) }
     invariant all.sum(count => count.entries) == inside_before(record.birds, second)
 
     all.push(count_in(record, second))

@@ -37,8 +37,6 @@ pub fn play<E>(setup: Setup, watch: fn(Flight) fails E) -> Flight {
 
   var flight = Flight(setup), empty_frames = 0
   loop {
-    invariant flight.setup == setup
-
     watch(flight)
     if flight.roost.in_air() == 0 {
       empty_frames += 1

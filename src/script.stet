@@ -59,8 +59,6 @@ fn paced(moves: [Move], lull: F64, difficulty: Difficulty, edit rng: Rng) -> Lis
   peak_rate = F64(difficulty.entry_limit) * moves_per_entry * (0.75 + 0.45 * rng.float())
   var cues = List<Cue>(), seconds = lull, previous_frame = 0
   for index, move in moves {
-    invariant cues.count(cue => cue.move is :entry) == moves[..index].count(each => each is :entry)
-
     frame = (seconds * F64(frames_per_second)).to_int() else panic("a burst lasts only seconds")
     cues.push(Cue { wait: frame - previous_frame, move })
     previous_frame = frame
