@@ -1,3 +1,4 @@
+import random { Rng }
 import shading { Vec3, vec3 }
 
 fn camera_at(chimney: Chimney, resolution: Resolution) -> Camera {
@@ -47,4 +48,47 @@ test "the clock shows the second that the answer sheet uses" {
     .#...#...#..#..
     ###.....###.###
     """
+}
+
+// Birds in every attitude: around the rim, over each other, and across the picture's edges.
+fn scattered_birds(seed: Int) -> List<Bird> {
+  var rng = random.new(seed)
+  List.filled_by(12, index => {
+    center = [vec3(0, 0, 0), vec3(0, 3, 0), vec3(-9, 3, 0), vec3(9, 7.7, 0)][index % 4]
+    position = center + any_vector(edit rng) * 0.4
+    velocity = any_vector(edit rng) * 5
+    Bird { position, velocity, acceleration: any_vector(edit rng) * 9, quirk: F32(index) }
+  })
+}
+
+fn any_vector(edit rng: Rng) -> Vec3 {
+  vec3(F32(rng.normal()), F32(rng.normal()), F32(rng.normal()))
+}
+
+// A slow model of Camera.draw, which tries every bird at every pixel.
+fn Camera.draw_plainly(self, shot: Shot) -> Picture {
+  var image = @draw(Shot { frame: shot.frame, birds: [] })
+  resolution = image.resolution
+  for bird in shot.birds {
+    strokes = silhouette.strokes(bird, shot.frame)
+    for y in 0..resolution.height {
+      for x in 0..resolution.width {
+        point = resolution.to_scene(vec2(F32(x) + 0.5, F32(y) + 0.5))
+        if point.y < 0 and point.x.abs() < @chimney.width / 2 { continue }
+        var distance = F32.infinity()
+        for stroke in strokes { distance = min(distance, stroke.distance(point)) }
+        opacity = 0.5 - distance * resolution.pixels_per_meter()
+        if opacity > 0 { image.paint(x, y, bird_color, min(opacity, 1)) }
+      }
+    }
+  }
+
+  image
+}
+
+test "every bird of a shot is drawn, and drawn whole" (chimney: Chimney, seed: Int) {
+  set_time_limit(120s)
+  camera = camera_at(chimney, :tiny)
+  shot = Shot { frame: seed.floor_mod(1000), birds: scattered_birds(seed) }
+  expect camera.draw(shot) == camera.draw_plainly(shot)
 }
