@@ -4,3 +4,9 @@ stet 55 sha384:26ddffcae810c9e652173bd82c143449b901fbec22662ef3d37be99e9c436ea6b
 limits src/main.stet
   may edit $--out
   only src/clip_folder may use files
+
+// A test script, which runs the built program and reads the clip that it saves.
+limits test/specks.stet
+  may read .
+  may run $PROGRAM *
+  only test/specks may use files
