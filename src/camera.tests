@@ -1,5 +1,6 @@
 import random { Rng }
 import shading { Vec3, vec3 }
+import ./difficulty { Difficulty }
 
 fn camera_at(chimney: Chimney, resolution: Resolution) -> Camera {
   Camera(Setup { flock_size: 1, chimney, difficulty: :expert, seed: 1 }, resolution)
@@ -91,4 +92,16 @@ test "every bird of a shot is drawn, and drawn whole" (chimney: Chimney, seed: I
   camera = camera_at(chimney, :tiny)
   shot = Shot { frame: seed.floor_mod(1000), birds: scattered_birds(seed) }
   expect camera.draw(shot) == camera.draw_plainly(shot)
+}
+
+test "the scene has the chimney and the light of its clip" {
+  // A tiny picture has 160 pixels for 18 meters.
+  (chimney, pixels) = each((Chimney.house, 8), (:school, 14), (:mill, 22))
+  difficulty = each(Difficulty.all)
+  image = Camera(Setup { flock_size: 1, chimney, difficulty, seed: 1 }, :tiny).backdrop
+  expect image == scenery.backdrop(chimney, difficulty, :tiny)
+
+  // The rim lies between rows 68 and 69.
+  reds = List.filled_by(160, x => (Int(image.at(x, 68)[0]), Int(image.at(x, 69)[0])))
+  expect reds.count(((above, below)) => 4 * below < 3 * above) == pixels
 }

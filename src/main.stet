@@ -1,6 +1,7 @@
 // The roost command: reads the trainer's options, and saves a clip or prints its answer sheet.
 import cli
 import io
+import ./camera
 import ./chimney { Chimney }
 import ./clip_folder
 import ./difficulty { Difficulty }
@@ -24,7 +25,20 @@ Options is cli.Cli {
   chimney as "--chimney", difficulty as "--difficulty", out as "-o --out FOLDER", size as "--size"
 }
 
+spec fn is_asked_for(setup: Setup, options: Options) -> Bool {
+  setup.flock_size == options.birds
+    and setup.chimney == options.chimney
+    and setup.difficulty == options.difficulty
+    and setup.seed == options.seed
+}
+
 fn run(options: Options) {
+  // The clip that's flown and filmed is the one that the trainer asked for.
+  claim before flight.play(flown, _) { is_asked_for(flown, options) }
+  claim before camera.Camera.new(filmed, size) {
+    is_asked_for(filmed, options) and size == options.size
+  }
+
   setup = Setup {
     flock_size: options.birds,
     chimney: options.chimney,

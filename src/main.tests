@@ -2,6 +2,8 @@
 import server/scenarios {
   CommandResult, main_host, read_file, read_file_bytes, run_command, start_command, write_file,
 }
+import ./camera { Camera, Shot }
+import ./poster
 
 fn with_tool(scene: fn()) { scenarios.run(main, autostart: false, scene) }
 
@@ -101,4 +103,41 @@ test "of two runs into one folder at once, one makes its clip and the other is r
     expect codes == [0, 1] or codes == [1, 0]
     expect is_whole_clip()
   })
+}
+
+test "every saved file is of the clip that was asked for" with scenarios {
+  set_time_limit(120s)
+  (options, setup) = each(
+    ("--birds 5", Setup { flock_size: 5, chimney: :school, difficulty: :medium, seed: 1 }),
+    (
+      "--birds 7 --chimney house --difficulty easy --seed -3",
+      Setup { flock_size: 7, chimney: :house, difficulty: :easy, seed: -3 },
+    ),
+    (
+      "--birds 30 --chimney mill --difficulty expert --seed 8",
+      Setup { flock_size: 30, chimney: :mill, difficulty: :expert, seed: 8 },
+    ),
+  )
+  with_tool(() => {
+    expect run_command("{options} --size tiny --out clip").exit_code == 0
+
+    lens = Camera(setup, :tiny)
+    var frame = 0
+    played = flight.play(setup, now => {
+      expect frame_file(frame) == lens.draw(Shot { frame, birds: now.birds_in_air() }).ppm()
+      frame += 1
+    })
+
+    expect frame_file(frame) is none
+    expect read_file("clip/answers.txt") == sheet.text(played)
+    expect read_file("clip/answers.svg") == poster.svg(played)
+  })
+}
+
+test "the sheet repeats the options that it was made with" with scenarios {
+  chimney = each("house", "school", "mill")
+  (difficulty, seed) =
+    each(("easy", 0), ("medium", -1), ("hard", Int.max_value()), ("expert", Int.min_value()))
+  options = "--birds 2 --chimney {chimney} --difficulty {difficulty} --seed {seed}"
+  with_tool(() => { expect run_command(options).stdout.lines()[1] == options })
 }
