@@ -4,16 +4,30 @@ import random { Rng }
 import ./chimney { Chimney }
 import ./difficulty { Difficulty }
 import ./flocking { Bird }
-import ./roost { FlockSize, Move, Roost }
+import ./roost { Activity, FlockSize, Move, Roost }
 import ./route { Route }
 import ./script { Cue }
-import ./timing { frames_per_second }
+import ./timing { approach_frames, frames_per_second, recovery_frames }
 
 // A bird this many meters from the mouth can reach it on time at a natural speed.
 const best_diving_distance: F32 = 4.8
 
 // All that decides what happens in a clip.
 pub data Setup { flock_size: FlockSize, chimney: Chimney, difficulty: Difficulty, seed: Int }
+
+// Whether a bird is still bound by this route. An entry binds it for good.
+spec fn is_current(route: Route, frame: Int) -> Bool {
+  route.move is :entry or frame < route.at_rim + recovery_frames
+}
+
+// Whether the Roost's record of a bird says the same as its route.
+spec fn is_record_of(activity: Activity, route: Route) -> Bool {
+  match activity {
+    :entering(frame) | :inside(frame) => route.move is :entry and frame == route.at_rim
+    :feinting(until) => route.move is not :entry and until == route.at_rim + recovery_frames
+    :circling => false
+  }
+}
 
 pub type Flight {
   pub readonly setup: Setup,
@@ -27,6 +41,33 @@ pub type Flight {
 }
   claim @roost.flock_size == @setup.flock_size and @roost.difficulty == @setup.difficulty
   claim @birds.size == @setup.flock_size
+
+  // Each bird that the Roost has diving or inside was sent on a route that says the same.
+  claim every id, activity in @roost.birds {
+    if activity is not :circling {
+      @latest_route.get(id) is some(index)
+        and 0 <= index < @routes.size
+        and @routes[index].bird_id == id
+        and is_record_of(activity, @routes[index])
+    }
+  }
+
+  // Each route is its bird's only one until it's over, and the Roost has that bird on it.
+  claim every index, route in @routes {
+    route.bird_id < @roost.birds.size
+      and if is_current(route, @roost.frame) {
+        @latest_route.get(route.bird_id) == index
+          and is_record_of(@roost.birds[route.bird_id], route)
+      }
+  }
+
+  // A bird that makes a false dive or a pass isn't counted until after it's back in the funnel.
+  claim every route in @routes {
+    if route.move is not :entry
+        and @roost.birds.get(route.bird_id) is some(:entering(frame) | :inside(frame)) {
+      frame > route.at_rim + recovery_frames
+    }
+  }
 
 // Plays a whole clip, and shows `watch` each frame. The clip ends on a whole second, after the sky
 // has been empty for at least one.
@@ -111,7 +152,7 @@ fn Flight.release(edit self, move: Move) -> Bool {
   if not @roost.release(id, move) { return false }
 
   @latest_route[id] = @routes.size
-  @routes.push(Route(move, @birds[id], @roost.frame, @setup.chimney, edit @rng))
+  @routes.push(Route(move, id, @birds[id], @roost.frame, @setup.chimney, edit @rng))
   true
 }
 

@@ -34,12 +34,13 @@ pub type Roost {
 }
   claim @birds.size == @flock_size and @frame >= 0
 
-  // No bird goes in early or late.
+  // No bird goes in early or late, and no feint outlasts its time.
   claim every bird in @birds {
     match bird {
       :entering(at) => @frame < at <= @frame + approach_frames
       :inside(since) => 0 <= since <= @frame
-      :circling | :feinting(_) => true
+      :feinting(until) => @frame < until
+      :circling => true
     }
   }
 

@@ -16,14 +16,24 @@ const steepest_start: F32 = -3
 data Waypoint { frame: Int, position: Vec3, velocity: Vec3 }
 
 pub type Route {
+  pub readonly bird_id: Size,
   pub readonly move: Move,
   pub readonly at_rim: Int,  // The frame in which the bird goes in, or seems to.
   waypoints: List<Waypoint>,
 }
 
 // Plans a move for a bird that leaves the funnel at frame `start`.
-pub fn Route.new(move: Move, bird: Bird, start: Int, chimney: Chimney, edit rng: Rng) -> Route {
-  claim result.move == move and result.at_rim == start + approach_frames
+pub fn Route.new(
+  move: Move,
+  bird_id: Size,
+  bird: Bird,
+  start: Int,
+  chimney: Chimney,
+  edit rng: Rng,
+) -> Route {
+  claim result.bird_id == bird_id
+    and result.move == move
+    and result.at_rim == start + approach_frames
 
   at_rim = start + approach_frames
   end = at_rim + recovery_frames
@@ -57,7 +67,7 @@ pub fn Route.new(move: Move, bird: Bird, start: Int, chimney: Chimney, edit rng:
     }
   }
 
-  Route { move, at_rim, waypoints }
+  Route { bird_id, move, at_rim, waypoints }
 }
 
 fn waypoint(frame: Int, place: Vec2, height: F32, level_velocity: Vec2, climb: F32) -> Waypoint {

@@ -7,7 +7,7 @@ fn path(move: Move, chimney: Chimney, seed: Int) -> List<Vec3> {
   var bird = Bird.arriving(400, edit rng)
   if rng.chance(0.5) { bird.position.y = lowest_circling }
   bird.velocity.y = F32(rng.between(-11, 11))
-  route = Route(move, bird, 100, chimney, edit rng)
+  route = Route(move, 0, bird, 100, chimney, edit rng)
   positions = List.filled_by(route.last_frame() - 99, index => route.position(100 + index))
   expect positions[0] == bird.position
   positions
