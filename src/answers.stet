@@ -1,6 +1,6 @@
 // What really happened in each second of a clip, and which seconds were the hardest to count.
-import ./flight { Flight }
-import ./roost { Activity, Roost }
+import ./flight { Flight, dives_in_second }
+import ./roost { Activity, Move, Roost }
 import ./route { Route }
 import ./timing { frames_per_second }
 
@@ -19,14 +19,34 @@ pub data Second { number: Int, count: Count, distractions: Distractions }
 
 // Returns every second of a clip that has been played.
 pub fn seconds(flight: Flight) -> List<Second> {
+  proved require flight.is_over()
   claim result.map(second => second.count) == counts(flight.roost)
+  claim result.size == flight.roost.frame / frames_per_second + 1
+
+  // Each dive is listed as what it was, in the second in which it reached the rim.
+  claim every number, second in result {
+    second.number == number and lists_dives(second, flight.routes)
+  }
 
   var all = List<Second>()
   for number, count in counts(flight.roost) {
+    invariant all.size == number
+    invariant every at, second in all { second.number == at and lists_dives(second, flight.routes) }
+
+    spec start = number * frames_per_second
+    prove count.entries == flight.roost.birds.count(bird => roost.enters_in_second(bird, start))
+    prove count.entries == dives_in_second(flight.routes, :entry, start)
     all.push(Second { number, count, distractions: distractions_in(flight.routes, number) })
   }
 
   all
+}
+
+spec fn lists_dives(second: Second, routes: [Route]) -> Bool {
+  start = second.number * frames_per_second
+  second.count.entries == dives_in_second(routes, :entry, start)
+    and second.distractions.false_dives == dives_in_second(routes, :false_dive, start)
+    and second.distractions.passes == dives_in_second(routes, :pass_behind, start)
 }
 
 // How many birds were inside when this second began.
@@ -42,6 +62,7 @@ spec fn is_true_count(count: Count, record: Roost, second: Int) -> Bool {
 }
 
 fn counts(record: Roost) -> List<Count> {
+  claim result.size == record.frame / frames_per_second + 1
   claim every second, count in result { is_true_count(count, record, second) }
   claim result.sum(count => count.entries) == record.inside()
 
@@ -69,17 +90,36 @@ fn count_in(record: Roost, second: Size) -> Count {
   }
 }
 
-// Returns the dives that reach the rim during this second. `routes` must be in order of time.
+spec fn is_in_order(routes: [Route]) -> Bool {
+  every later, route in routes {
+    every earlier in 0..later { routes[earlier].at_rim <= route.at_rim }
+  }
+}
+
+// Returns the dives that reach the rim during this second.
 pub fn routes_in(routes: [Route], second: Int) -> [Route] {
+  proved require is_in_order(routes)
+
   routes_between(routes, second * frames_per_second, (second + 1) * frames_per_second)
 }
 
 fn routes_between(routes: [Route], start: Int, end: Int) -> [Route] {
+  proved require is_in_order(routes)
+  claim every route in result { start <= route.at_rim < end }
+  claim every move: Move {
+    result.count(route => route.move == move)
+      == routes.count(route => route.move == move and start <= route.at_rim < end)
+  }
+
   later = routes[routes.partition_point(route => route.at_rim < start)..]
   later[..later.partition_point(route => route.at_rim < end)]
 }
 
 fn distractions_in(routes: [Route], second: Int) -> Distractions {
+  proved require is_in_order(routes)
+  claim result.false_dives == dives_in_second(routes, :false_dive, second * frames_per_second)
+  claim result.passes == dives_in_second(routes, :pass_behind, second * frames_per_second)
+
   dives = routes_in(routes, second)
   Distractions {
     false_dives: dives.count(route => route.move is :false_dive),
@@ -91,6 +131,8 @@ fn distractions_in(routes: [Route], second: Int) -> Distractions {
 }
 
 fn entries_around(routes: [Route], frame: Int) -> Size {
+  proved require is_in_order(routes)
+
   nearby = routes_between(routes, frame - bunched_frames, frame + bunched_frames + 1)
   nearby.count(route => route.move is :entry)
 }

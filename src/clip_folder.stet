@@ -30,6 +30,8 @@ pub fn save(folder: Path, setup: Setup, resolution: Resolution) -> Int {
 }
 
 fn save_frames(folder: Path, setup: Setup, resolution: Resolution) -> Flight {
+  claim if succeeds { result.is_over() }
+
   lens = Camera(setup, resolution)
   var batch = List<Shot>()
   played = flight.play(setup, now => {
@@ -52,6 +54,8 @@ fn save_shots(folder: Path, lens: Camera, shots: [Shot]) {
 }
 
 fn save_answers(folder: Path, played: Flight) {
+  proved require played.is_over()
+
   io.save("{folder}/answers.svg", poster.svg(played))
   io.save("{folder}/answers.txt", sheet.text(played))
 }

@@ -29,6 +29,11 @@ spec fn is_record_of(activity: Activity, route: Route) -> Bool {
   }
 }
 
+// How many routes of this kind reach the rim during the second that begins at `start`.
+pub spec fn dives_in_second(routes: [Route], move: Move, start: Int) -> Int {
+  routes.count(route => route.move == move and start <= route.at_rim < start + frames_per_second)
+}
+
 pub type Flight {
   pub readonly setup: Setup,
   pub readonly roost: Roost,
@@ -69,15 +74,45 @@ pub type Flight {
     }
   }
 
+  // The routes are in order of time, which the answers' searches rely on.
+  claim every later, route in @routes {
+    approach_frames <= route.at_rim <= @roost.frame + approach_frames
+      and every earlier in 0..later { @routes[earlier].at_rim <= route.at_rim }
+  }
+
+  // In any second, the Roost counts as many birds as have routes that end in the flue.
+  claim every start: Int {
+    dives_in_second(@routes, :entry, start)
+      == @roost.birds.count(bird => roost.enters_in_second(bird, start))
+  }
+
+pub spec fn Flight.is_over(self) -> Bool {
+  every bird in @roost.birds { bird is :inside(_) }
+}
+
 // Plays a whole clip, and shows `watch` each frame. The clip ends on a whole second, after the sky
 // has been empty for at least one.
 pub fn play<E>(setup: Setup, watch: fn(Flight) fails E) -> Flight {
   claim if succeeds {
-    result.setup == setup and result.roost.inside() == setup.flock_size
+    result.setup == setup and result.is_over() and result.roost.inside() == setup.flock_size
+  }
+
+  claim if succeeds { (result.roost.frame + 1) % frames_per_second == 0 }
+
+  // The clip goes on for at least a second after the last dive.
+  claim if succeeds {
+    every route in result.routes { route.at_rim + frames_per_second <= result.roost.frame }
   }
 
   var flight = Flight(setup), empty_frames = 0
   loop {
+    invariant empty_frames >= 0
+    invariant if empty_frames > 0 {
+      every bird in flight.roost.birds {
+        bird is :inside(since) and since + empty_frames <= flight.roost.frame
+      }
+    }
+
     watch(flight)
     if flight.roost.in_air() == 0 {
       empty_frames += 1

@@ -32,6 +32,8 @@ table color_of(move: Move) -> Str {
 }
 
 pub fn svg(played: Flight) -> Text {
+  proved require played.is_over()
+
   seconds = answers.seconds(played)
   moments = answers.confusing_moments(seconds)
   cards = List.filled_by(moments.size, index => card(played, moments[index], index))

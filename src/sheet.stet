@@ -4,6 +4,8 @@ import ./flight { Flight, Setup }
 import ./timing { clock }
 
 pub fn text(played: Flight) -> Text {
+  proved require played.is_over()
+
   seconds = answers.seconds(played)
   var lines: List<Text> = [
     "Roost counting practice: answer sheet",
