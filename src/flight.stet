@@ -3,7 +3,7 @@
 import random { Rng }
 import ./chimney { Chimney }
 import ./difficulty { Difficulty }
-import ./flocking { Bird }
+import ./flocking { Bird, lowest_circling }
 import ./roost { Activity, FlockSize, Move, Roost }
 import ./route { Route }
 import ./script { Cue }
@@ -86,6 +86,14 @@ pub type Flight {
       == @roost.birds.count(bird => roost.enters_in_second(bird, start))
   }
 
+  // From the frame after it sets off, a diving bird is where its route says.
+  claim every route in @routes {
+    if route.is_flown_in(@roost.frame) {
+      route.bird_id < @birds.size
+        and identical(@birds[route.bird_id].position, route.position(@roost.frame))
+    }
+  }
+
 pub spec fn Flight.is_over(self) -> Bool {
   every bird in @roost.birds { bird is :inside(_) }
 }
@@ -137,6 +145,12 @@ fn Flight.new(setup: Setup) -> Flight {
 // Returns the birds to draw in this frame.
 pub fn Flight.birds_in_air(self) -> List<Bird> {
   claim result.size + @roost.inside() == @setup.flock_size
+  claim identical(
+    result,
+    range_list(0, @birds.size)
+      .filter(id => @roost.birds[id] is not :inside(_))
+      .map(id => @birds[id]),
+  )
 
   var birds = List<Bird>()
   for id, activity in @roost.birds {
@@ -149,10 +163,10 @@ pub fn Flight.birds_in_air(self) -> List<Bird> {
 }
 
 fn Flight.advance(edit self) {
-  claim @setup == old @setup
+  claim @setup == old @setup and @roost.frame == old @roost.frame + 1
+  claim if (old self).is_over() { @roost.birds == old @roost.birds }
 
-  @move_birds(@roost.frame + 1)
-  @roost.advance()
+  @fly_one_frame()
   @waited += 1
 
   // A cue that can't be played yet holds up the rest, and is tried again in the next frame.
@@ -162,7 +176,9 @@ fn Flight.advance(edit self) {
   }
 }
 
-fn Flight.move_birds(edit self, frame: Int) {
+// Moves the birds and the Roost's record on together, so that the two always agree.
+fn Flight.fly_one_frame(edit self) {
+  frame = @roost.frame + 1
   var circling = List<Int>()
   for id, activity in @roost.birds {
     match activity {
@@ -178,6 +194,8 @@ fn Flight.move_birds(edit self, frame: Int) {
   for index, bird in flocking.fly(circling.map(id => @birds[id]), frame) {
     @birds[circling[index]] = bird
   }
+
+  @roost.advance()
 }
 
 // Sends a bird on this move. Returns false if none is circling, or the entry limit has been

@@ -49,6 +49,9 @@ pub fn Bird.arriving(flock_size: Size, edit rng: Rng) -> Bird {
 pub fn fly(birds: [Bird], frame: Int) -> List<Bird> {
   claim result.size == birds.size
 
+  // A circling bird never sinks to the rim, where it would look like an entry.
+  claim every bird in result { not (bird.position.y < lowest_circling) }
+
   seconds = F32(frame) * frame_seconds
   pull = 0.15 + 0.85 * smoothstep(0, 4, seconds)
   funnel = Funnel { height: funnel_height(birds.size), pull, seconds }

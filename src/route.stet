@@ -21,6 +21,16 @@ pub type Route {
   pub readonly at_rim: Int,  // The frame in which the bird goes in, or seems to.
   waypoints: List<Waypoint>,
 }
+  // The path lasts for just as long as the Roost keeps the bird on it.
+  claim @waypoints.size >= 2
+    and @waypoints[@waypoints.size - 1].frame == ends_at(@move, @at_rim)
+    and every point in @waypoints {
+      @at_rim - approach_frames <= point.frame <= ends_at(@move, @at_rim)
+    }
+
+spec fn ends_at(move: Move, at_rim: Int) -> Int {
+  if move is :entry { at_rim } else { at_rim + recovery_frames }
+}
 
 // Plans a move for a bird that leaves the funnel at frame `start`.
 pub fn Route.new(
@@ -77,9 +87,17 @@ fn waypoint(frame: Int, place: Vec2, height: F32, level_velocity: Vec2, climb: F
 
 pub fn Route.last_frame(self) -> Int { @waypoints[@waypoints.size - 1].frame }
 
+// Whether the route is what moves its bird in this frame.
+pub spec fn Route.is_flown_in(self, frame: Int) -> Bool {
+  @at_rim - approach_frames < frame <= ends_at(@move, @at_rim)
+}
+
 // Returns the position at a frame between the route's start and its last frame. The path between
 // two waypoints is a cubic Hermite curve, so neither position nor velocity jumps.
 pub fn Route.position(self, frame: Int) -> Vec3 {
+  require @at_rim - approach_frames <= frame <= @last_frame()
+  claim never panics
+
   next = @waypoints[1..].find_where(point => point.frame >= frame) else panic("the route is over")
   from = @waypoints[next]
   to = @waypoints[next + 1]
@@ -91,6 +109,8 @@ pub fn Route.position(self, frame: Int) -> Vec3 {
 
 // Returns a bird that's on this route as it is at `frame`, given how it was a frame earlier.
 pub fn Route.carry(self, bird: Bird, frame: Int) -> Bird {
+  claim identical(result.position, @position(frame))
+
   position = @position(frame)
   velocity = (position - bird.position) / frame_seconds
   Bird { ..bird, position, velocity, acceleration: (velocity - bird.velocity) / frame_seconds }
