@@ -142,9 +142,21 @@ pub fn Second.apparent_entries(self) -> Int {
   @count.entries + @distractions.false_dives + @distractions.passes
 }
 
+spec fn Second.is_misleading(self) -> Bool {
+  @distractions.passes > 0 or @distractions.false_dives > 0 or @distractions.bunched > 0
+}
+
+// The score as NOTES.md gives it.
+spec fn Second.score(self) -> Int {
+  if not @is_misleading() { return 0 }
+  4 * @distractions.passes + 3 * @distractions.false_dives + @count.entries + @distractions.bunched
+}
+
 // How hard the second is to count. A pass weighs most, since that bird does vanish for a moment.
 // Entries that come one at a time only matter when there's something to tell them from.
 pub fn Second.confusion(self) -> Int {
+  claim result == @score()
+
   misleading = 4 * @distractions.passes + 3 * @distractions.false_dives + @distractions.bunched
   if misleading == 0 { 0 } else { misleading + @count.entries }
 }
@@ -152,6 +164,15 @@ pub fn Second.confusion(self) -> Int {
 // Returns the seconds that are hardest to count, the worst first. Of two that tie, the earlier
 // wins.
 pub fn confusing_moments(all: [Second]) -> List<Second> {
+  claim result.size == min(all.count(second => second.is_misleading()), 5)
+  claim every moment in result { all.has(moment) and moment.is_misleading() }
+  claim every rank in 1..result.size { result[rank - 1].score() >= result[rank].score() }
+
+  // No second is left out that was worse than one that's listed.
+  claim every second in all {
+    result.has(second) or every moment in result { second.score() <= moment.score() }
+  }
+
   var moments = all.filter(second => second.confusion() > 0)
   moments.sort_by(second => -second.confusion())
   moments.truncate(most_moments)
