@@ -1,0 +1,106 @@
+// These tests read the finished picture as its viewers do: colors by the legend, and heights by the
+// limit's line.
+import ./chimney { Chimney }
+import ./difficulty { Difficulty }
+import ./flight { Setup }
+
+fn between(text: Str, start: Str, end: Str) -> Text {
+  (_, some(rest)) = text.cut_text(start) else panic("a part of the picture is missing")
+  rest.cut_text(end).0
+}
+
+fn number_between(text: Str, start: Str, end: Str) -> F64 {
+  between(text, start, end).to_float() else panic("that isn't a number")
+}
+
+// Returns what follows each `start`, up to the next.
+fn sections(text: Str, start: Str) -> List<Text> {
+  text.split_text(start).list()[1..].map(section => "{section}")
+}
+
+table legend_label(move: Move) -> Str {
+  :entry       => ">Went in<"
+  :false_dive  => ">False dive, not counted<"
+  :pass_behind => ">Pass behind, not counted<"
+}
+
+fn legend_color(page: Str, move: Move) -> Text {
+  items = sections(page, "<rect ")
+  item = items.first_where(each => each.contains(legend_label(move))) else panic("it has a legend")
+  between(item, `fill="`, `"`)
+}
+
+fn dives_in(played: Flight, second: Int) -> List<Route> {
+  played.routes.filter(route => route.at_rim / 25 == second)
+}
+
+// Returns a color for each bird in a bar, from its foot up.
+fn bar_colors(column: Str, bird_height: F64) -> List<Text> {
+  var colors = List<Text>()
+  for block in sections(column, "<path d='") {
+    expect (number_between(block, "M-6 ", "h") / bird_height).round() == F64(colors.size)
+    top = (number_between(block, "V", "h") / bird_height).round()
+    while F64(colors.size) < top { colors.push(between(block, "fill='", "'")) }
+  }
+
+  colors
+}
+
+test "each bar shows its second's entries, false dives and passes, in the legend's colors" {
+  set_time_limit(120s)
+
+  // The easy clip is long enough to need a second chart.
+  (difficulty, limit) = each((Difficulty.easy, 3), (:expert, 25))
+  played = flight.play(Setup { flock_size: 120, chimney: :mill, difficulty, seed: 1 }, _ => {})
+  page = svg(played)
+  expect Set.of(Move.all.map(move => legend_color(page, move))).size == 3
+
+  moments = answers.confusing_moments(answers.seconds(played)).map(moment => moment.number)
+  bird_height = number_between(page, `<text x="-16" y="`, `"`) / F64(limit)
+  columns = sections(page, "<g transform='translate")
+  expect 25 * columns.size == played.roost.frame + 1
+  for second, column in columns {
+    moves = dives_in(played, second).map(route => route.move).sorted_by(move => Int(move))
+    expect bar_colors(column, bird_height) == moves.map(move => legend_color(page, move))
+    expect column.starts_with("({8 + 16 * (second % 60)} 0)")
+    expect column.contains(">{clock(second)}<") == (second % 5 == 0)
+    expect column.contains("<circle") == moments.has(second)
+    if moments.find(second) is some(rank) {
+      expect between(column, `fill="#fff">`, "<") == "{rank + 1}"
+    }
+  }
+}
+
+// Tells a track's kind from its shape alone. The rim is at y = 0, and y grows downward.
+fn move_shown(line: Str) -> Move {
+  points = between(line, "points='", "'")
+  match points.words().list().count(point => number_between(point, ",", " ") > 0) {
+    0 => :false_dive
+    1 => :entry
+    else => :pass_behind
+  }
+}
+
+test "each card has its moment's numbers, and each track has the color of what it shows" {
+  (chimney, centimeters) = each((Chimney.house, 90), (:school, 160), (:mill, 240))
+  played = flight.play(Setup { flock_size: 60, chimney, difficulty: :hard, seed: 2 }, _ => {})
+  page = svg(played)
+  for line in [1, 3, 4] { expect page.contains(">{sheet.text(played).lines()[line]}<") }
+
+  cards = sections(page, "<svg width=")
+  expect cards.size == 5
+  for index, moment in answers.confusing_moments(answers.seconds(played)) {
+    shown = cards[index]
+    moves = dives_in(played, moment.number).map(route => route.move)
+    entries = moves.count(move => move is :entry)
+    expect shown.contains("<rect x=\"{-centimeters / 2}\" width=\"{centimeters}\"")
+    expect shown.contains(">{index + 1}. At {clock(moment.number)}<")
+    expect shown.contains(">{moves.size} reached the rim, {entries} went in<")
+    expect sheet.reasons(moment).all(reason => shown.contains(">{reason}<"))
+
+    tracks = sections(shown, "<polyline ")
+    expect tracks.map(line => move_shown(line)) == moves
+    expect tracks.map(line => between(line, "stroke='", "'"))
+      == moves.map(move => legend_color(page, move))
+  }
+}
