@@ -32,6 +32,12 @@ pub fn save(folder: Path, setup: Setup, resolution: Resolution) -> Int {
 fn save_frames(folder: Path, setup: Setup, resolution: Resolution) -> Flight {
   claim if succeeds { result.is_over() }
 
+  // It only succeeds if no frame failed to save, and the frames were synced after the last one.
+  claim if succeeds { save_shots never failed }
+  claim if succeeds {
+    after save_shots(saved, _, _) returned _ { io.sync_tree(saved) returned _ }
+  }
+
   lens = Camera(setup, resolution)
   var batch = List<Shot>()
   played = flight.play(setup, now => {
@@ -48,6 +54,8 @@ fn save_frames(folder: Path, setup: Setup, resolution: Resolution) -> Flight {
 }
 
 fn save_shots(folder: Path, lens: Camera, shots: [Shot]) {
+  claim if succeeds { io.save never failed }
+
   _ = cores.map(shots, shot => {
     io.save("{folder}/{shot.frame.zero_pad(6)}.ppm", lens.draw(shot).ppm(), durable: false)
   })

@@ -1,6 +1,7 @@
 // These tests run the real main on a simulated machine.
 import server/scenarios {
-  CommandResult, main_host, read_file, read_file_bytes, run_command, start_command, write_file,
+  CommandResult, main_host, power_loss, read_file, read_file_bytes, run_command, start_command,
+  write_file,
 }
 import ./camera { Camera, Shot }
 import ./poster
@@ -48,6 +49,7 @@ test "bad options are refused" with scenarios {
 }
 
 const tiny_clip = "--birds 1 --size tiny --out clip"
+const tiny_setup = Setup { flock_size: 1, chimney: :school, difficulty: :medium, seed: 1 }
 
 fn frame_file(frame: Int) -> List<u8>? { read_file_bytes("clip/frames/{frame.zero_pad(6)}.ppm") }
 
@@ -59,6 +61,19 @@ fn is_whole_clip() -> Bool {
     and List
       .filled_by(frames, frame => frame_file(frame)?.size)
       .all(size => size == 14 + 160 * 90 * 3)
+}
+
+// Checks that the folder has this clip's frames, byte for byte, and returns the clip.
+fn expect_frames_of(setup: Setup) -> flight.Flight {
+  lens = Camera(setup, :tiny)
+  var frame = 0
+  played = flight.play(setup, now => {
+    expect frame_file(frame) == lens.draw(Shot { frame, birds: now.birds_in_air() }).ppm()
+    frame += 1
+  })
+
+  expect frame_file(frame) is none
+  played
 }
 
 test "a saved clip has 25 frames for each second of the sheet that would be printed"
@@ -102,6 +117,9 @@ test "of two runs into one folder at once, one makes its clip and the other is r
     codes = [first.wait_for_exit(1h), second.wait_for_exit(1h)]
     expect codes == [0, 1] or codes == [1, 0]
     expect is_whole_clip()
+
+    made = if codes[0] == 0 { tiny_setup } else { Setup { ..tiny_setup, difficulty: :expert } }
+    expect read_file("clip/answers.txt") == sheet.text(expect_frames_of(made))
   })
 }
 
@@ -121,14 +139,7 @@ test "every saved file is of the clip that was asked for" with scenarios {
   with_tool(() => {
     expect run_command("{options} --size tiny --out clip").exit_code == 0
 
-    lens = Camera(setup, :tiny)
-    var frame = 0
-    played = flight.play(setup, now => {
-      expect frame_file(frame) == lens.draw(Shot { frame, birds: now.birds_in_air() }).ppm()
-      frame += 1
-    })
-
-    expect frame_file(frame) is none
+    played = expect_frames_of(setup)
     expect read_file("clip/answers.txt") == sheet.text(played)
     expect read_file("clip/answers.svg") == poster.svg(played)
   })
@@ -140,4 +151,20 @@ test "the sheet repeats the options that it was made with" with scenarios {
     each(("easy", 0), ("medium", -1), ("hard", Int.max_value()), ("expert", Int.min_value()))
   options = "--birds 2 --chimney {chimney} --difficulty {difficulty} --seed {seed}"
   with_tool(() => { expect run_command(options).stdout.lines()[1] == options })
+}
+
+test "whatever fails, answers are only ever left beside all of their frames" with scenarios {
+  set_time_limit(120s)
+  with_tool(() => {
+    run = simulate(() => run_command(tiny_clip))
+    power_loss()
+
+    has_answers =
+      read_file("clip/answers.txt") is not none or read_file("clip/answers.svg") is not none
+    if run.exit_code == 0 {
+      expect is_whole_clip() and read_file("clip/answers.svg") is not none
+    }
+
+    if has_answers { _ = expect_frames_of(tiny_setup) }
+  })
 }
