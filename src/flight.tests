@@ -55,3 +55,38 @@ test "it also agrees in a flock that's large enough to reach the entry limit" {
     each((Difficulty.easy, 40), (:medium, 90), (:hard, 150), (:expert, 250))
   observe(Setup { flock_size, chimney: each(Chimney.all), difficulty, seed: 1 })
 }
+
+test "the script is flown in order, and no dive comes early" (small: SmallSetup) {
+  set_time_limit(120s)
+  SmallSetup { flock_size, chimney, difficulty, seed } = small
+  setup = Setup { flock_size, chimney, difficulty, seed }
+  cues = Flight(setup).cues.reversed()
+  routes = play(setup, _ => {}).routes
+  expect routes.map(route => route.move) == cues.map(cue => cue.move)
+
+  var previous = approach_frames
+  for index, route in routes {
+    expect route.at_rim - previous >= cues[index].wait
+    previous = route.at_rim
+  }
+}
+
+test "circling birds keep flying above the rim, and each dive comes to it on time" {
+  setup = Setup { flock_size: 40, chimney: each(Chimney.all), difficulty: :hard, seed: 3 }
+  var before = List<Bird>()
+  _ = play(setup, flight => {
+    for id, was in before {
+      if flight.roost.birds[id] is not :circling { continue }
+      now = flight.birds[id].position
+      expect now.y >= 0.5 and (now - was.position).length() > 0.1
+    }
+
+    for route in flight.routes {
+      if route.at_rim != flight.roost.frame { continue }
+      seen = project(flight.birds[route.bird_id].position)
+      expect seen.x.abs() < setup.chimney.width / 2 and seen.y.abs() < 0.15
+    }
+
+    before = flight.birds
+  })
+}

@@ -25,3 +25,21 @@ test "a harder script is quicker, and has more feints" (seed: Int) {
     expect scripts[index].size > scripts[index - 1].size
   }
 }
+
+test "a burst has README.md's rates of false dives and passes, rounded up" {
+  (difficulty, false_dives, passes) =
+    each((Difficulty.easy, 10, 6), (:medium, 20, 12), (:hard, 32, 20), (:expert, 45, 30))
+  (entries, extra) = each((100, 0), (101, 1))
+  var rng = random.new(1)
+  moves = burst_moves(entries, difficulty, edit rng)
+  expect moves.count(move => move is :false_dive) == false_dives + extra
+  expect moves.count(move => move is :pass_behind) == passes + extra
+
+  // The feints are mixed in among the entries, and pacing keeps them all.
+  expect moves[..entries / 2].any(move => move is not :entry)
+  expect paced(moves, 2, difficulty, edit rng).map(cue => cue.move) == moves
+}
+
+test "the flock has five seconds to gather" (difficulty: Difficulty, seed: Int) {
+  expect script_for(each(1, 300), difficulty, seed)[0].wait == 125
+}
