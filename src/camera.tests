@@ -105,3 +105,24 @@ test "the scene has the chimney and the light of its clip" {
   reds = List.filled_by(160, x => (Int(image.at(x, 68)[0]), Int(image.at(x, 69)[0])))
   expect reds.count(((above, below)) => 4 * below < 3 * above) == pixels
 }
+
+test "every size shows a bird at the same place in the scene" {
+  set_time_limit(120s)
+  (resolution, width) =
+    each((Resolution.tiny, 160), (:small, 640), (:medium, 960), (:large, 1280), (:full, 1920))
+  height = width * 9 / 16
+  camera = Camera { chimney: :school, backdrop: Picture.shaded(resolution, _ => shading.white) }
+  bird = Bird {
+    position: vec3(4.5, 2.1, 0),
+    velocity: vec3(6, 0, 0),
+    acceleration: vec3(0, 0, 10),
+    quirk: 0,
+  }
+
+  image = camera.draw(Shot { frame: 0, birds: [bird] })
+  expect image.ppm().starts_with("P6\n{width} {height}\n255\n")
+
+  // The bird is a quarter of the scene's width right of the chimney, and as far above the bottom.
+  expect image.at(3 * width / 4, height - width / 4)[0] < 200
+  expect image.at(width / 4, height - width / 4) == [255, 255, 255]
+}
