@@ -38,6 +38,8 @@ pub fn Camera.new(setup: Setup, resolution: Resolution) -> Camera {
 }
 
 pub fn Camera.draw(self, shot: Shot) -> Picture {
+  claim draw_bird.calls.size == shot.birds.size
+
   var image = copy @backdrop
   for bird in shot.birds {
     draw_bird(edit image, silhouette.strokes(bird, shot.frame), @chimney)

@@ -41,7 +41,7 @@ fn save_frames(folder: Path, setup: Setup, resolution: Resolution) -> Flight {
   lens = Camera(setup, resolution)
   var batch = List<Shot>()
   played = flight.play(setup, now => {
-    batch.push(Shot { frame: now.roost.frame, birds: now.birds_in_air() })
+    batch.push(shot_of(now))
     if batch.size == batch_size {
       save_shots(folder, lens, batch)
       batch.clear()
@@ -51,6 +51,13 @@ fn save_frames(folder: Path, setup: Setup, resolution: Resolution) -> Flight {
   save_shots(folder, lens, batch)
   io.sync_tree(folder)
   played
+}
+
+fn shot_of(now: Flight) -> Shot {
+  claim result.frame == now.roost.frame and identical(result.birds, now.birds_in_air())
+  claim result.birds.size + now.roost.inside() == now.setup.flock_size
+
+  Shot { frame: now.roost.frame, birds: now.birds_in_air() }
 }
 
 fn save_shots(folder: Path, lens: Camera, shots: [Shot]) {

@@ -132,8 +132,8 @@ test "every saved file is of the clip that was asked for" with scenarios {
       Setup { flock_size: 7, chimney: :house, difficulty: :easy, seed: -3 },
     ),
     (
-      "--birds 30 --chimney mill --difficulty expert --seed 8",
-      Setup { flock_size: 30, chimney: :mill, difficulty: :expert, seed: 8 },
+      "--birds 200 --chimney mill --difficulty expert --seed 8",
+      Setup { flock_size: 200, chimney: :mill, difficulty: :expert, seed: 8 },
     ),
   )
   with_tool(() => {
