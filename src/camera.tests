@@ -126,3 +126,30 @@ test "every size shows a bird at the same place in the scene" {
   expect image.at(3 * width / 4, height - width / 4)[0] < 200
   expect image.at(width / 4, height - width / 4) == [255, 255, 255]
 }
+
+test "the clock has every digit" {
+  var image = Picture.shaded(:tiny, _ => shading.black)
+  draw_clock(edit image, "0123456789")
+  rows = List.filled_by(5, y => {
+    List.filled_by(39, x => if image.at(3 + x, 82 + y) == clock_color { "#" } else { "." }).join("")
+  })
+
+  expect rows.join("\n") == """
+    ###..#..###.###.#.#.###.###.###.###.###
+    #.#.##....#...#.#.#.#...#.....#.#.#.#.#
+    #.#..#..###.###.###.###.###...#.###.###
+    #.#..#..#.....#...#...#.#.#...#.#.#...#
+    ###.###.###.###...#.###.###...#.###.###
+    """
+}
+
+test "a bird stands out against the darkest sky" {
+  camera = camera_at(:school, :small)
+  for height in 1..=7 {
+    position = vec3(0, F32(height), 0)
+    bird = Bird { position, velocity: vec3(6, 0, 0), acceleration: vec3(0, 0, 10), quirk: 0 }
+    y = camera.backdrop.resolution.to_pixel(position.xy()).y.to_int_clamped(0, 359)
+    body = camera.draw(Shot { frame: 0, birds: [bird] }).at(320, y)
+    expect 2 * body.sum(level => Int(level)) < camera.backdrop.at(320, y).sum(level => Int(level))
+  }
+}

@@ -41,3 +41,18 @@ test "a bird avoids a close neighbor, joins a farther one, and turns with either
   expect reaction(vec3(0, each(0.3, 1.2), 0), vec3(6, 0, 2)).z > 0
   expect reaction(vec3(0, 2, 0), vec3(6, 0, 2)) == Vec3.zero()
 }
+
+test "a neighbor changes a bird's flight, and a bird that's out of sight doesn't" {
+  bird = Bird {
+    position: vec3(3, 3, 0),
+    velocity: vec3(0, 0, 6),
+    acceleration: Vec3.zero(),
+    quirk: 0,
+  }
+
+  gaps: List<F32> = [0.3, -0.3, 2, -2]
+  heights =
+    gaps.map(gap => fly([bird, Bird { ..bird, position: vec3(3, 3 + gap, 0) }], 200)[0].position.y)
+  expect heights[0] < heights[2] < heights[1]
+  expect heights[2] == heights[3]
+}

@@ -71,6 +71,14 @@ test "each bar shows its second's entries, false dives and passes, in the legend
   }
 }
 
+test "a long clip's charts lie one below another, inside the picture" {
+  page =
+    svg(flight.play(Setup { flock_size: 120, chimney: :mill, difficulty: :easy, seed: 1 }, _ => {}))
+  charts = sections(page, `<g transform="translate(40`).filter(group => group.contains(">limit<"))
+  [first, second] = charts.map(group => number_between(group, " ", ")")) else panic("it has two")
+  expect second - first > F64(tallest_bar) and second < number_between(page, `height="`, `"`)
+}
+
 // Tells a track's kind from its shape alone. The rim is at y = 0, and y grows downward.
 fn move_shown(line: Str) -> Move {
   points = between(line, "points='", "'")
