@@ -50,7 +50,7 @@ pub fn fly(birds: [Bird], frame: Int) -> List<Bird> {
   claim result.size == birds.size
 
   // A circling bird never sinks to the rim, where it would look like an entry.
-  claim every bird in result { not (bird.position.y < lowest_circling) }
+  claim every bird in result { not (bird.position.y < 0.5) }
 
   seconds = F32(frame) * frame_seconds
   pull = 0.15 + 0.85 * smoothstep(0, 4, seconds)
