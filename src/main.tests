@@ -1,4 +1,5 @@
 // These tests run the real main on a simulated machine.
+import sim
 import server/scenarios {
   CommandResult, main_host, power_loss, read_file, read_file_bytes, run_command, start_command,
   write_file,
@@ -166,5 +167,26 @@ test "whatever fails, answers are only ever left beside all of their frames" wit
     }
 
     if has_answers { _ = expect_frames_of(tiny_setup) }
+  })
+}
+
+const other_clip = "--birds 2 --size tiny --out other"
+
+test "a run whose folder is replaced leaves the new folder's clip alone" with scenarios {
+  with_tool(() => {
+    expect run_command(other_clip).exit_code == 0
+    answers = read_file("other/answers.txt")
+    _ = sim.pause_at_file_operation(
+      each(500..506),
+      1m,
+      () => run_command(tiny_clip),
+      _ => {
+        io.remove_tree("clip")
+        io.rename("other", "clip")
+      },
+    )
+
+    expect read_file("clip/answers.txt") == answers
+    _ = expect_frames_of(Setup { ..tiny_setup, flock_size: 2 })
   })
 }
