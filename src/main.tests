@@ -190,3 +190,67 @@ test "a run whose folder is replaced leaves the new folder's clip alone" with sc
     _ = expect_frames_of(Setup { ..tiny_setup, flock_size: 2 })
   })
 }
+
+// What a trainer might do while a run is saving into `clip`. A finished clip is in `other`.
+type Meddling = remove | rename | replace | empty | replace_frames | remove_a_frame
+
+fn Meddling.apply(self) {
+  match self {
+    :remove => io.remove_tree("clip")
+    :rename => io.rename("clip", "moved")
+    :replace => {
+      io.rename("clip", "moved")
+      io.rename("other", "clip")
+    }
+    :empty => for name in io.list_names("clip") { io.remove_tree("clip/{name}") }
+    :replace_frames => {
+      io.remove_tree("clip/frames")
+      io.rename("other/frames", "clip/frames")
+      io.remove_tree("other")
+    }
+    :remove_a_frame => io.remove("clip/frames/000000.ppm")
+  }
+}
+
+// Returns each file in and below a folder, with its contents.
+fn clip_files(name: Str) -> List<(Text, List<u8>)> {
+  folder = io.Folder.open_to_read("./{name}")
+  files = folder.walk("", _ => true).filter(entry => entry.stat.kind is :file)
+  files.map(file => (file.name, folder.read(file.name)))
+}
+
+// The file operations at which a tiny clip has saved its first frame, and not yet its last.
+type MidClip = Int where 200 <= it <= 1500
+
+test "whatever is done to the folder during a run, any answers are beside their own frames" (
+  operation: MidClip,
+) with scenarios {
+  set_time_limit(120s)
+  meddling = each(Meddling.all)
+  with_tool(() => {
+    expect run_command(tiny_clip).exit_code == 0 and run_command(other_clip).exit_code == 0
+    (ours, theirs) = (clip_files("clip"), clip_files("other"))
+    io.remove_tree("clip")
+
+    (run, meddled) = sim.pause_at_file_operation(
+      operation,
+      1m,
+      () => run_command(tiny_clip),
+      _ => {
+        expect frame_file(0) is not none and frame_file(324) is none
+        meddling.apply()
+      },
+    )
+
+    expect meddled is not none
+    var whole = List<List<(Text, List<u8>)>>()
+    for name in io.list_names(".") {
+      files = clip_files(name)
+      if files.any(file => file.0.starts_with("answers")) { whole.push(files) }
+    }
+
+    expect whole.all(files => files == ours or files == theirs)
+    expect whole.has(theirs) == (meddling is not :replace_frames)
+    expect run.exit_code == if whole.has(ours) { 0 } else { 1 }
+  })
+}
