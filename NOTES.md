@@ -33,3 +33,5 @@
 - Saving a clip doesn't print its count, in case volunteers are watching.
 - A run that fails or is stopped leaves the frames that it had saved. The folder has to be emptied
   before it's used again.
+- A run follows its folder if that's renamed. If a frame that it saved is moved or removed, it fails
+  and saves no answers. It looks for that once, just before it saves them.

@@ -13,29 +13,38 @@ const batch_size = 32
 
 // Saves a clip in a folder that's new or empty, and returns how many frames it has. Frames left
 // from another clip would be played as part of this one, and make its answers wrong.
-pub fn save(folder: Path, setup: Setup, resolution: Resolution) -> Int {
+pub fn save(path: Path, setup: Setup, resolution: Resolution) -> Int {
   // The answers are saved only when all the frames are, and they're the answers for those frames.
   claim before save_answers(_, played) {
     last save_frames returned filmed and identical(filmed, played)
   }
 
-  io.make_folders(folder)
-  if not io.list_names(folder).is_empty() { fail io.error(folder, :not_empty) }
+  claim before save_answers(_, played) {
+    last check_frames(_, _, count) returned _ and count == played.roost.frame + 1
+  }
+
+  // Both folders are held open, since another clip could take their names during a long run.
+  folder = io.Folder.open_or_create(path)
+  if not folder.list_names().is_empty() { fail io.error(path, :not_empty) }
 
   // If two runs both found the folder empty, only one of them gets past this line.
-  file_details.make_folder("{folder}/frames", 0o777)
-  played = save_frames("{folder}/frames", setup, resolution)
+  file_details.make_folder("{path}/frames", 0o777)
+  frames = folder.subfolder("frames")
+
+  played = save_frames(frames, setup, resolution)
+  count = played.roost.frame + 1
+  check_frames(folder, frames, count)
   save_answers(folder, played)
-  played.roost.frame + 1
+  count
 }
 
-fn save_frames(folder: Path, setup: Setup, resolution: Resolution) -> Flight {
+fn save_frames(folder: io.Folder, setup: Setup, resolution: Resolution) -> Flight {
   claim if succeeds { result.is_over() }
 
   // It only succeeds if no frame failed to save, and the frames were synced after the last one.
   claim if succeeds { save_shots never failed }
   claim if succeeds {
-    after save_shots(saved, _, _) returned _ { io.sync_tree(saved) returned _ }
+    after save_shots(saved, _, _) returned _ { io.Folder.sync_tree(saved, _) returned _ }
   }
 
   lens = Camera(setup, resolution)
@@ -49,7 +58,7 @@ fn save_frames(folder: Path, setup: Setup, resolution: Resolution) -> Flight {
   })
 
   save_shots(folder, lens, batch)
-  io.sync_tree(folder)
+  folder.sync_tree()
   played
 }
 
@@ -60,17 +69,32 @@ fn shot_of(now: Flight) -> Shot {
   Shot { frame: now.roost.frame, birds: now.birds_in_air() }
 }
 
-fn save_shots(folder: Path, lens: Camera, shots: [Shot]) {
-  claim if succeeds { io.save never failed }
+fn save_shots(folder: io.Folder, lens: Camera, shots: [Shot]) {
+  claim if succeeds { io.Folder.save never failed }
 
   _ = cores.map(shots, shot => {
-    io.save("{folder}/{shot.frame.zero_pad(6)}.ppm", lens.draw(shot).ppm(), durable: false)
+    folder.save(frame_name(shot.frame), lens.draw(shot).ppm(), durable: false)
   })
 }
 
-fn save_answers(folder: Path, played: Flight) {
+fn frame_name(frame: Int) -> Text { "{frame.zero_pad(6)}.ppm" }
+
+// Fails if any of the frames has been moved or removed since it was saved.
+fn check_frames(folder: io.Folder, frames: io.Folder, count: Int) {
+  is_in_place = folder.stat("frames") is some(named)
+    and frames.stat() is some(held)
+    and named.is_same_file(held)
+  if not is_in_place { fail folder.error("frames", :changed) }
+
+  names = Set.of(frames.list_names())
+  for frame in 0..count {
+    if not names.has(frame_name(frame)) { fail frames.error(frame_name(frame), :missing) }
+  }
+}
+
+fn save_answers(folder: io.Folder, played: Flight) {
   proved require played.is_over()
 
-  io.save("{folder}/answers.svg", poster.svg(played))
-  io.save("{folder}/answers.txt", sheet.text(played))
+  folder.save("answers.svg", poster.svg(played))
+  folder.save("answers.txt", sheet.text(played))
 }
