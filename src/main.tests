@@ -40,6 +40,14 @@ test "the same options give the same sheet, and another seed gives another" with
   })
 }
 
+test "an easy clip has README.md's 10 false dives and 6 passes for each 100 entries"
+    with scenarios {
+  with_tool(() => {
+    totals = run_command("--birds 200 --difficulty easy").stdout.lines()[4]
+    expect totals.cut_text("Not counted: ").1 == "20 false dives and 12 passes behind."
+  })
+}
+
 test "bad options are refused" with scenarios {
   arguments =
     each("", "--birds 0", "--birds -4", "--birds 5 --chimney x", "--birds 5 --difficulty x")
