@@ -11,9 +11,18 @@ const gathering_seconds = 5.0
 // One bird's move, to begin `wait` frames after the move before it.
 pub data Cue { wait: Int, move: Move }
 
+// Whether the script has this many such moves for each 100 birds, or less than one move more.
+spec fn has_rate(cues: [Cue], move: Move, per_hundred: Int, birds: Int) -> Bool {
+  0 <= 100 * cues.count(cue => cue.move == move) - per_hundred * birds < 100
+}
+
 pub fn write(flock_size: FlockSize, difficulty: Difficulty, edit rng: Rng) -> List<Cue> {
   // Every bird gets its turn to go in.
   claim result.count(cue => cue.move is :entry) == flock_size
+
+  // A clip has as many feints as its difficulty promises, however it's split into bursts.
+  claim has_rate(result, :false_dive, difficulty.false_dives, flock_size)
+  claim has_rate(result, :pass_behind, difficulty.passes, flock_size)
 
   var cues = List<Cue>(), left: Int = flock_size
   while left > 0 {
