@@ -22,8 +22,8 @@
   listed in the second in which it reaches the rim.
 - The flock has five seconds to gather before the first dive. A clip ends on a whole second, after
   at least one of empty sky.
-- Each burst's false dives and passes are rounded up, so every burst has both, and a small flock
-  gets more than README.md's rates.
+- A clip's false dives and passes are README.md's rates for the whole flock, each rounded up. So
+  every clip has both, though a small burst may have neither.
 - A moment is one second on the clock. It scores 4 for each pass, 3 for each false dive, 1 for each
   entry, and 1 more for each bunched entry, which is one within a frame of another. A tie goes to the
   earlier second. A second with no pass, false dive or bunched entry is never listed, so a very

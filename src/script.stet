@@ -27,10 +27,12 @@ pub fn write(flock_size: FlockSize, difficulty: Difficulty, edit rng: Rng) -> Li
   var cues = List<Cue>(), left: Int = flock_size
   while left > 0 {
     invariant cues.count(cue => cue.move is :entry) + left == flock_size
+    invariant has_rate(cues, :false_dive, difficulty.false_dives, flock_size - left)
+    invariant has_rate(cues, :pass_behind, difficulty.passes, flock_size - left)
 
     lull = if cues.is_empty() { gathering_seconds } else { difficulty.lull * (0.6 + rng.float()) }
     entries = min(left, burst_size(flock_size, difficulty, edit rng))
-    moves = burst_moves(entries, difficulty, edit rng)
+    moves = burst_moves(flock_size - left, entries, difficulty, edit rng)
     cues.append(paced(moves, lull, difficulty, edit rng))
     left -= entries
   }
@@ -46,15 +48,33 @@ fn burst_size(flock_size: FlockSize, difficulty: Difficulty, edit rng: Rng) -> I
   rng.between(typical.ceil_div(2), typical + typical / 2)
 }
 
-// Every burst has both kinds of feint. It ends with an entry, so a bird is left to make each feint.
-fn burst_moves(entries: Int, difficulty: Difficulty, edit rng: Rng) -> List<Move> {
+// How many feints of one kind go with a burst that follows `earlier` entries. It's the running
+// total that's rounded up, since rounding each small burst would add far too many.
+fn feints_due(per_hundred: Size, earlier: Size, entries: Size) -> Size {
+  ((earlier + entries) * per_hundred).ceil_div(100) - (earlier * per_hundred).ceil_div(100)
+}
+
+// A burst ends with an entry, so a bird is left to make each feint.
+fn burst_moves(earlier: Size, entries: Int, difficulty: Difficulty, edit rng: Rng) -> List<Move> {
   require entries >= 1
   claim result.count(move => move is :entry) == entries
+  claim result.count(move => move is :false_dive)
+    == feints_due(difficulty.false_dives, earlier, entries)
+  claim result.count(move => move is :pass_behind)
+    == feints_due(difficulty.passes, earlier, entries)
 
+  false_dives = feints_due(difficulty.false_dives, earlier, entries)
+  passes = feints_due(difficulty.passes, earlier, entries)
   var moves = List.filled(entries - 1, Move.entry)
-  moves.grow_by((entries * difficulty.false_dives).ceil_div(100), :false_dive)
-  moves.grow_by((entries * difficulty.passes).ceil_div(100), :pass_behind)
+  moves.grow_by(false_dives, :false_dive)
+  prove moves.count(move => move is :false_dive) == false_dives
+  prove moves.count(move => move is :pass_behind) == 0
+  moves.grow_by(passes, :pass_behind)
+  prove moves.count(move => move is :false_dive) == false_dives
+  prove moves.count(move => move is :pass_behind) == passes
   rng.shuffle(edit moves)
+  prove moves.count(move => move is :false_dive) == false_dives
+  prove moves.count(move => move is :pass_behind) == passes
   moves.push(:entry)
   moves
 }
@@ -62,7 +82,9 @@ fn burst_moves(entries: Int, difficulty: Difficulty, edit rng: Rng) -> List<Move
 // Spaces out a burst's moves, so that it swells to about the entry limit and then dies away. This
 // only sets the pace. It's the Roost that enforces the limit.
 fn paced(moves: [Move], lull: F64, difficulty: Difficulty, edit rng: Rng) -> List<Cue> {
-  claim result.count(cue => cue.move is :entry) == moves.count(move => move is :entry)
+  claim every kind: Move {
+    result.count(cue => cue.move == kind) == moves.count(move => move == kind)
+  }
 
   moves_per_entry = 1.0 + F64(difficulty.false_dives + difficulty.passes) / 100.0
   peak_rate = F64(difficulty.entry_limit) * moves_per_entry * (0.75 + 0.45 * rng.float())

@@ -31,7 +31,7 @@ test "a burst has README.md's rates of false dives and passes, rounded up" {
     each((Difficulty.easy, 10, 6), (:medium, 20, 12), (:hard, 32, 20), (:expert, 45, 30))
   (entries, extra) = each((100, 0), (101, 1))
   var rng = random.new(1)
-  moves = burst_moves(entries, difficulty, edit rng)
+  moves = burst_moves(0, entries, difficulty, edit rng)
   expect moves.count(move => move is :false_dive) == false_dives + extra
   expect moves.count(move => move is :pass_behind) == passes + extra
 
