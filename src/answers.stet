@@ -168,6 +168,9 @@ pub fn confusing_moments(all: [Second]) -> List<Second> {
   claim every moment in result { all.has(moment) and moment.is_misleading() }
   claim every rank in 1..result.size { result[rank - 1].score() >= result[rank].score() }
 
+  // No second is listed twice.
+  claim every moment in result { result.count_of(moment) <= all.count_of(moment) }
+
   // No second is left out that was worse than one that's listed.
   claim every second in all {
     result.has(second) or every moment in result { second.score() <= moment.score() }
