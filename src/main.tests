@@ -200,7 +200,7 @@ test "a run whose folder is replaced leaves the new folder's clip alone" with sc
 }
 
 // What a trainer might do while a run is saving into `clip`. A finished clip is in `other`.
-type Meddling = remove | rename | replace | empty | replace_frames | remove_a_frame
+type Meddling = remove | rename | replace | empty | replace_frames | swap_frames | remove_a_frame
 
 fn Meddling.apply(self) {
   match self {
@@ -213,6 +213,11 @@ fn Meddling.apply(self) {
     :empty => for name in io.list_names("clip") { io.remove_tree("clip/{name}") }
     :replace_frames => {
       io.remove_tree("clip/frames")
+      io.rename("other/frames", "clip/frames")
+      io.remove_tree("other")
+    }
+    :swap_frames => {
+      io.rename("clip/frames", "moved")
       io.rename("other/frames", "clip/frames")
       io.remove_tree("other")
     }
@@ -258,7 +263,7 @@ test "whatever is done to the folder during a run, any answers are beside their 
     }
 
     expect whole.all(files => files == ours or files == theirs)
-    expect whole.has(theirs) == (meddling is not :replace_frames)
+    expect whole.has(theirs) == (meddling is not :replace_frames | :swap_frames)
     expect run.exit_code == if whole.has(ours) { 0 } else { 1 }
   })
 }
