@@ -7,6 +7,13 @@
   seconds on the clock.
 - **Does the whole flock go in?** Yes. A clip runs until the last bird is inside, so the true count
   is the flock size, and the trainer should keep that from the volunteers.
+- **Is there a largest flock?** The spec gives none, so none is refused. Time grows with the square
+  of the flock, and billions of birds run out of memory. A limit would turn a slip of the finger into
+  a plain message. If flocks over 10,000 are wanted, the printed sheet could be made much faster by
+  not flying the circling birds, though it would then no longer come from the same code as the clip.
+- **May the last bird fly alone for long?** It may: it makes whatever feints are left, one at a time.
+  That can take eight seconds or so, most often at `expert`. Moving them earlier would end a clip
+  sooner, but would also teach volunteers that the last dives are always real.
 
 ## Rules that must always hold
 1. No bird is lost or made up: birds in the air plus birds inside always equal the flock size.
@@ -28,7 +35,7 @@
   entry, and 1 more for each bunched entry, which is one within a frame of another. A tie goes to the
   earlier second. A second with no pass, false dive or bunched entry is never listed, so a very
   small flock may have fewer than five moments.
-- The top of a large funnel is outside the picture. Those birds are still in the air.
+- Part of the funnel is outside the picture, and more of a large one. Those birds are still in the air.
 - `--size` changes nothing but the pixels.
 - Saving a clip doesn't print its count, in case volunteers are watching.
 - A run that fails or is stopped leaves the frames that it had saved. The folder has to be emptied
