@@ -236,10 +236,10 @@ fn clip_files(name: Str) -> List<(Text, List<u8>)> {
 type MidClip = Int where 200 <= it <= 1500
 
 test "whatever is done to the folder during a run, any answers are beside their own frames" (
+  meddling: Meddling,
   operation: MidClip,
 ) with scenarios {
   set_time_limit(120s)
-  meddling = each(Meddling.all)
   with_tool(() => {
     expect run_command(tiny_clip).exit_code == 0 and run_command(other_clip).exit_code == 0
     (ours, theirs) = (clip_files("clip"), clip_files("other"))
