@@ -58,6 +58,10 @@ fn run(options: Options) {
 }
 
 fn main() -> u8 {
+  // Nothing is flown or saved for a flock that's too large. FlockSize's range sees to that, and
+  // this stops it from being widened by mistake.
+  claim before run(accepted) { accepted.birds <= 10_000 }
+
   options = cli.read<Options>("roost") catch e { return cli.report(e) }
   run(options) catch e { return io.report(1, "roost: {e}") }
 

@@ -1,4 +1,6 @@
 // These tests run the real main on a simulated machine.
+import codec
+import sha256
 import sim
 import server/scenarios {
   CommandResult, main_host, power_loss, read_file, read_file_bytes, run_command, start_command,
@@ -54,6 +56,85 @@ test "bad options are refused" with scenarios {
   with_tool(() => {
     run = run_command(arguments)
     expect run.exit_code == 2 and run.stdout == "" and run.stderr.starts_with("roost: ")
+  })
+}
+
+test "a flock of more than 10,000 is refused with the range, and nothing is made" with scenarios {
+  arguments = each(
+    "--birds 10001",
+    "--birds 100000000000 --difficulty easy",
+    "--birds 20000 --size tiny --out clip",
+    "--birds {Int.max_value()} --out clip",
+  )
+  with_tool(() => {
+    names = io.list_names(".")
+    expect run_command(arguments)
+      == CommandResult { exit_code: 2, stderr: "roost: --birds must be 1 to 10000 (see --help)\n" }
+    expect io.list_names(".") == names
+  })
+}
+
+// The folder is in use, so that the run stops before its long flight.
+test "a flock of 10,000 is accepted, and the help gives that limit" with scenarios {
+  with_tool(() => {
+    write_file("clip/notes.txt", "mine\n")
+    run = run_command("--birds 10000 --out clip")
+    expect run.exit_code == 1 and run.stdout == "" and run.stderr.contains("empty")
+    expect run_command("--help").stdout.contains("in the flock (1 to 10000)")
+  })
+}
+
+// This test and the next keep a trainer's old options giving the clip that they always did.
+test "a known sheet is printed byte for byte" with scenarios {
+  expected = """
+    Roost counting practice: answer sheet
+    --birds 12 --chimney school --difficulty expert --seed 1
+
+    True count: 12 swifts in 0:17
+    Busiest second: 5 in (limit 25). Not counted: 6 false dives and 4 passes behind.
+
+    Most confusing moments
+    1. 0:06  10 reached the rim, 5 went in: 3 false dives, 2 passes behind, 4 bunched entries.
+    2. 0:09  4 reached the rim, 3 went in: 1 false dive, 3 bunched entries.
+    3. 0:08  3 reached the rim, 1 went in: 1 false dive, 1 pass behind.
+    4. 0:10  1 reached the rim, 0 went in: 1 pass behind.
+    5. 0:13  1 reached the rim, 0 went in: 1 false dive.
+
+    Second by second. Inside and In air are as of the second's end.
+      Time  Entries  False dives  Passes   Inside   In air
+      0:00        0            0       0        0       12
+      0:01        0            0       0        0       12
+      0:02        0            0       0        0       12
+      0:03        0            0       0        0       12
+      0:04        0            0       0        0       12
+      0:05        0            0       0        0       12
+      0:06        5            3       2        5        7  #####
+      0:07        0            0       0        5        7
+      0:08        1            1       1        6        6  #
+      0:09        3            1       0        9        3  ###
+      0:10        0            0       1        9        3
+      0:11        2            0       0       11        1  ##
+      0:12        0            0       0       11        1
+      0:13        0            1       0       11        1
+      0:14        0            0       0       11        1
+      0:15        1            0       0       12        0  #
+      0:16        0            0       0       12        0
+    """
+  with_tool(() => {
+    expect run_command("--birds 12 --difficulty expert") == CommandResult { stdout: "{expected}\n" }
+  })
+}
+
+test "a known clip's frames and answers.txt are saved byte for byte" with scenarios {
+  with_tool(() => {
+    expect run_command("--birds 3 --difficulty easy --seed 2 --size tiny --out clip")
+      == CommandResult { stdout: "Saved 350 frames, to play at 25 a second, and the answers.\n" }
+
+    var hash = sha256.Sha256.new()
+    for name in io.list_names("clip/frames") { hash.add(io.read("clip/frames/{name}")) }
+    hash.add(io.read("clip/answers.txt"))
+    expect codec.hex(hash.digest())
+      == "f3f9146f2f5b579dfcc9fa106c22b88ac740e7609b93a1f4d653611f6afbb756"
   })
 }
 

@@ -3,8 +3,8 @@
 import ./difficulty { Difficulty }
 import ./timing { approach_frames, frames_per_second, recovery_frames }
 
-// The spec sets no largest flock. The upper bound is only the most that a list can hold.
-pub type FlockSize = Int where 1 <= it <= 1 << 56
+// The limit stops a mistyped size from running for hours and filling the disk.
+pub type FlockSize = Int where 1 <= it <= 10_000
 
 // The three ways that a bird can head for the chimney. The last two are called feints.
 pub type Move = entry | false_dive | pass_behind
