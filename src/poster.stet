@@ -10,11 +10,12 @@ import ./sheet
 import ./timing { clock }
 
 // The layout, in pixels.
+const page_width = 1100  // This leaves room for the limit's label after a full minute's bars.
 const margin = 40
 const cards_top = 196
 const card_width = 184
 const card_step = 194
-const charts_top = 490
+const charts_top = 512
 const bar_step = 16
 const tallest_bar = 120
 const chart_height = tallest_bar + 64
@@ -49,17 +50,18 @@ pub fn svg(played: Flight) -> Text {
 
   height = charts_top + charts.size * chart_height + 10
   page: Html = """
-    <svg xmlns="http://www.w3.org/2000/svg" width="1040" height="{height}" viewBox="0 0 1040 {height}"
-      font-family="Helvetica, Arial, sans-serif" font-size="13" fill="#222">
+    <svg xmlns="http://www.w3.org/2000/svg" width="{page_width}" height="{height}"
+      viewBox="0 0 {page_width} {height}" font-family="Helvetica, Arial, sans-serif" font-size="13" fill="#222">
     <title>Roost counting practice: answer sheet</title>
-    <rect width="1040" height="{height}" fill="#fff"/>
+    <rect width="{page_width}" height="{height}" fill="#fff"/>
     <text x="{margin}" y="56" font-size="28" font-weight="bold">{sheet.headline(played, seconds)}</text>
     <text x="{margin}" y="82" font-size="15">{sheet.totals(played.setup, seconds)}</text>
     <text x="{margin}" y="103" fill="#666">{sheet.options(played.setup)}</text>
     {legend()}
     <text x="{margin}" y="{cards_top - 14}" font-size="18" font-weight="bold">Most confusing moments</text>
     {cards}
-    <text x="{margin}" y="{charts_top - 10}" font-size="18" font-weight="bold">True entries per second</text>
+    <text x="{margin}" y="{charts_top - 32}" font-size="18" font-weight="bold">Birds reaching the rim each second</text>
+    <text x="{margin}" y="{charts_top - 12}">Only the dark part of a bar went in. The number under a bar is its true entries.</text>
     {charts}
     </svg>
     """
@@ -130,7 +132,7 @@ fn chart(seconds: [Second], moments: [Second], scale: Scale, top: Int) -> Html {
     <g transform="translate({margin} {top + tallest_bar + 22})" font-size="10" text-anchor="middle">
     <path d="M0 0H{width}" stroke="#999"/>
     <path d="M0 {limit}H{width}" stroke="#999" stroke-dasharray="3 3"/>
-    <text x="-16" y="{limit}" dy="3" fill="#666">limit</text>
+    <text x="{width + 6}" y="{limit}" dy="3" text-anchor="start" fill="#666">entry limit {scale.limit}</text>
     {bars}
     </g>
     """

@@ -4,6 +4,8 @@ import ./chimney { Chimney }
 import ./difficulty { Difficulty }
 import ./flight { Setup }
 
+data Point { x: F64, y: F64 }
+
 fn between(text: Str, start: Str, end: Str) -> Text {
   (_, some(rest)) = text.cut_text(start) else panic("a part of the picture is missing")
   rest.cut_text(end).0
@@ -34,6 +36,13 @@ fn dives_in(played: Flight, second: Int) -> List<Route> {
   played.routes.filter(route => route.at_rim / 25 == second)
 }
 
+// Returns where the first chart's dashed line ends.
+fn limit_line(page: Str) -> Point {
+  line = sections(page, `<path d="M0`).first_where(path => path.contains("stroke-dasharray"))
+    else panic("a chart has a dashed line")
+  Point { x: number_between(line, "H", `"`), y: number_between(line, " ", "H") }
+}
+
 // Returns a color for each bird in a bar, from its foot up.
 fn bar_colors(column: Str, bird_height: F64) -> List<Text> {
   var colors = List<Text>()
@@ -56,7 +65,7 @@ test "each bar shows its second's entries, false dives and passes, in the legend
   expect Set.of(Move.all.map(move => legend_color(page, move))).size == 3
 
   moments = answers.confusing_moments(answers.seconds(played)).map(moment => moment.number)
-  bird_height = number_between(page, `<text x="-16" y="`, `"`) / F64(limit)
+  bird_height = limit_line(page).y / F64(limit)
   columns = sections(page, "<g transform='translate")
   expect 25 * columns.size == played.roost.frame + 1
   for second, column in columns {
@@ -71,11 +80,34 @@ test "each bar shows its second's entries, false dives and passes, in the legend
   }
 }
 
+fn charts_in(page: Str) -> List<Text> {
+  sections(page, `<g transform="translate(40`).filter(group => group.contains("stroke-dasharray"))
+}
+
+test "the charts say what their bars and their lines stand for" {
+  set_time_limit(120s)
+  (flock_size, difficulty, limit) =
+    each((120, Difficulty.easy, 3), (20, :medium, 8), (200, :hard, 15), (20, :expert, 25))
+  played = flight.play(Setup { flock_size, chimney: :school, difficulty, seed: 1 }, _ => {})
+  page = svg(played)
+  expect not page.contains("True entries per second")
+  expect between(page, ">Birds reaching the rim each second</text>", "</text>")
+    .ends_with(">Only the dark part of a bar went in. The number under a bar is its true entries.")
+
+  expect charts_in(page).size == played.roost.frame / (25 * 60) + 1
+  for minute in charts_in(page) {
+    label = sections(minute, "<text")[0]
+    expect between(label, ">", "<") == "entry limit {limit}"
+    expect number_between(label, ` y="`, `"`) == limit_line(minute).y
+    expect 0.0 < number_between(label, ` x="`, `"`) - limit_line(minute).x < 10.0
+  }
+}
+
 test "a long clip's charts lie one below another, inside the picture" {
   page =
     svg(flight.play(Setup { flock_size: 120, chimney: :mill, difficulty: :easy, seed: 1 }, _ => {}))
-  charts = sections(page, `<g transform="translate(40`).filter(group => group.contains(">limit<"))
-  [first, second] = charts.map(group => number_between(group, " ", ")")) else panic("it has two")
+  [first, second] =
+    charts_in(page).map(group => number_between(group, " ", ")")) else panic("it has two")
   expect second - first > F64(tallest_bar) and second < number_between(page, `height="`, `"`)
 }
 
