@@ -35,7 +35,10 @@ table color_of(move: Move) -> Str {
 pub fn svg(played: Flight) -> Text {
   proved require played.is_over()
 
-  seconds = answers.seconds(played)
+  draw(played, answers.seconds(played))
+}
+
+fn draw(played: Flight, seconds: [Second]) -> Text {
   moments = answers.confusing_moments(seconds)
   cards = List.filled_by(moments.size, index => card(played, moments[index], index))
 

@@ -3,6 +3,7 @@
 import ./chimney { Chimney }
 import ./difficulty { Difficulty }
 import ./flight { Setup }
+import ./outlines
 
 data Point { x: F64, y: F64 }
 
@@ -143,4 +144,49 @@ test "each card has its moment's numbers, and each track has the color of what i
     expect tracks.map(line => between(line, "stroke='", "'"))
       == moves.map(move => legend_color(page, move))
   }
+}
+
+fn expect_clear_text(page: Str) {
+  (width, height) = (number_between(page, `width="`, `"`), number_between(page, `height="`, `"`))
+  expect page.contains("viewBox=\"0 0 {width} {height}\"")
+
+  all = outlines.on_page(page)
+  expect all.count(outline => outline.kind is :text) == page.count("<text")
+  expect all.count(outline => outline.kind is :bar) == page.count("<path d='")
+  expect all.count(outline => outline.kind is :badge) == page.count("<circle")
+  expect all.filter(outline => not outline.is_within(width, height)) == []
+  for index, outline in all {
+    if outline.kind is not :text { continue }
+
+    // A text overlaps only itself, and a badge's number its own badge.
+    first = if index > 0 and all[index - 1].kind is :badge { index - 1 } else { index }
+    expect all.filter(other => other.overlaps(outline)) == all[first..index + 1]
+  }
+}
+
+test "no text is cut off or overlaps anything in a real clip's picture" {
+  set_time_limit(120s)
+  (flock_size, difficulty) = (each(1, 200), each(Difficulty.all))
+  setup = Setup { flock_size, chimney: :school, difficulty, seed: Int.min_value() }
+  expect_clear_text(svg(flight.play(setup, _ => {})))
+}
+
+test "no text is cut off or overlaps anything when every second is as busy as the busiest" {
+  difficulty = each(Difficulty.all)
+  played = flight.play(Setup { flock_size: 1, chimney: :school, difficulty, seed: 1 }, _ => {})
+
+  // With no feints, the line is level with the bars' tops. The badges go on the seconds that are
+  // nearest to the caption, the limit's labels and the chart above. The last chart has one bar.
+  feints = each(0, difficulty.entry_limit)
+  seconds = List.filled_by(121, number => Second {
+    number,
+    count: answers.Count { entries: difficulty.entry_limit, inside: 0, in_air: 0 },
+    distractions: answers.Distractions {
+      false_dives: feints,
+      passes: feints,
+      bunched: if number is 0 | 59 | 60 | 119 | 120 { difficulty.entry_limit } else { 0 },
+    },
+  })
+
+  expect_clear_text(draw(played, seconds))
 }
