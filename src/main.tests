@@ -348,3 +348,27 @@ test "whatever is done to the folder during a run, any answers are beside their 
     expect run.exit_code == if whole.has(ours) { 0 } else { 1 }
   })
 }
+
+test "a run that loses an early, a middle or its last frame names it, and saves no answers"
+    with scenarios {
+  set_time_limit(120s)
+
+  // By the last of these file operations, every frame is saved, and none is checked yet.
+  (frame, operation) = each((1, 200), (200, 1500), (324, 1990))
+  path = "clip/frames/{frame.zero_pad(6)}.ppm"
+  with_tool(() => {
+    (run, _) = sim.pause_at_file_operation(
+      operation,
+      1m,
+      () => run_command(tiny_clip),
+      _ => {
+        expect frame_file(frame) is not none and (frame_file(324) is none) == (frame < 324)
+        scenarios.remove_file(path)
+      },
+    )
+
+    expect run
+      == CommandResult { exit_code: 1, stderr: "roost: \"{path}\": no such file or folder\n" }
+    expect io.list_names("clip") == ["frames"] and io.list_names("clip/frames").size == 324
+  })
+}

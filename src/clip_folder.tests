@@ -1,0 +1,19 @@
+import system { FakeDisk }
+
+test "the check names a missing frame, whichever one it is"
+    with Fs, Disk, FileInfo, FileControl = FakeDisk.new() {
+  count = each(1, 2, 25, 325)
+  names = List.filled_by(count, frame => "{frame.zero_pad(6)}.ppm")
+  folder = io.Folder.open_or_create("clip")
+  io.make_folders("clip/frames")
+  frames = folder.subfolder("frames")
+  for name in names { frames.save(name, "", durable: false) }
+  expect check_frames(folder, frames, count) succeeds
+
+  // The frame is renamed, so that the folder has as many files as it should.
+  for name in names {
+    frames.rename(name, "other.ppm")
+    expect check_frames(folder, frames, count) fails frames.error(name, :missing)
+    frames.rename("other.ppm", name)
+  }
+}
