@@ -23,6 +23,11 @@ pub fn save(path: Path, setup: Setup, resolution: Resolution) -> Int {
     last check_frames(_, _, count) returned _ and count == played.roost.frame + 1
   }
 
+  // The check is of the folder that the frames were saved in.
+  claim before check_frames(_, checked, _) {
+    last save_frames(filled, _, _) returned _ and identical(filled, checked)
+  }
+
   // Both folders are held open, since another clip could take their names during a long run.
   folder = io.Folder.open_or_create(path)
   if not folder.list_names().is_empty() { fail io.error(path, :not_empty) }
@@ -81,6 +86,14 @@ fn frame_name(frame: Int) -> Text { "{frame.zero_pad(6)}.ppm" }
 
 // Fails if any of the frames has been moved or removed since it was saved.
 fn check_frames(folder: io.Folder, frames: io.Folder, count: Int) {
+  // No frame goes unchecked, however long the clip is.
+  claim if succeeds {
+    last io.Folder.list_names(listed, below) returned found
+      and identical(listed, frames)
+      and below == ""
+      and every frame in 0..count { found.has(frame_name(frame)) }
+  }
+
   is_in_place = folder.stat("frames") is some(named)
     and frames.stat() is some(held)
     and named.is_same_file(held)

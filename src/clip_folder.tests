@@ -17,3 +17,7 @@ test "the check names a missing frame, whichever one it is"
     frames.rename("other.ppm", name)
   }
 }
+
+// The check's claim relies on these names. The longest clips have over 100,000 frames.
+expect [0, 9_999, 10_000, 199_999].map(frame_name)
+  == ["000000.ppm", "009999.ppm", "010000.ppm", "199999.ppm"]
