@@ -1,5 +1,10 @@
 # Notes
 
+## Open questions
+- The counts' times are m:ss or mm:ss, so 99:59 is the latest. The largest flocks at easy make clips
+  that are longer than that. Should a time such as 105:00 be allowed? For now it's refused, and the last
+  stretch runs on to the clip's end.
+
 ## Rules that must always hold
 1. No bird is lost or made up: birds in the air plus birds inside always equal the flock size.
 2. A false dive or a pass behind the chimney never counts as an entry.
@@ -11,6 +16,12 @@
 6. An answer sheet is never left beside frames that are from another clip, or that have one missing,
    whichever one it is.
 7. A flock of more than 10,000 is refused before anything is flown or saved.
+8. A volunteer's stretches cover each second exactly once. Their true counts add up to the flock size,
+   with no false dive or pass among them, and their errors add up to the total's error.
+9. Every volunteer is listed exactly once, and nothing in their score but the rank depends on anyone
+   else.
+10. Nobody is scored against a sheet that's cut short or doesn't add up.
+11. Scoring flies nothing and saves nothing. If it fails, it prints no scores.
 
 ## Other rules
 - A chimney is one of three: `house`, `school` or `mill`.
@@ -41,3 +52,16 @@
 - A run follows its folder if that's renamed. If a frame that it saved is moved or removed, it exits
   with 1, names the frame and saves neither answers file. It looks for that once, just before it saves
   the answers, and that's enough.
+- A clip option is refused beside `--counts` and `--answers` even if it's given its default value.
+- The sheet is read before the counts, so if both are bad, it's the sheet that's named.
+- A sheet's totals are its `--birds`, true count, length, busiest second, false dives and passes. Each
+  has to agree with the table, and so do the birds that reached the rim and went in at each confusing
+  moment. The entry limit and the `#` bars aren't compared with anything.
+- A sheet still serves with CRLF, a byte-order mark, other spacing, or no line break at its end. So does
+  one for more than 10,000 birds, from before that limit.
+- Both files are UTF-8. In the counts, a tab or a no-break space around a cell's text is a space, and a
+  line break isn't. A reading may have leading zeros. Names that differ only in letter case are
+  different volunteers.
+- Line numbers are the file's own, counting empty rows. A bad row that spans lines is given by its first.
+- The false dives and passes in a "Worst" line have thousands commas, as in the sheet's totals.
+- A total that's off by less than 0.05% shows "(0.0%)".
