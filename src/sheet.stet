@@ -3,18 +3,28 @@ import ./answers { Second }
 import ./flight { Flight, Setup }
 import ./timing { clock }
 
+// The lines that are the same on every sheet. src/answer_key.stet reads a sheet by them, so it has
+// to go on accepting these words if they ever change.
+pub const title = "Roost counting practice: answer sheet"
+pub const moments_heading = "Most confusing moments"
+pub const table_heading = "Second by second. Inside and In air are as of the second's end."
+
+pub const column_names: List<Text> = [
+  "Time", "Entries", "False dives", "Passes", "Inside", "In air",
+]
+
 pub fn text(played: Flight) -> Text {
   proved require played.is_over()
 
   seconds = answers.seconds(played)
   var lines: List<Text> = [
-    "Roost counting practice: answer sheet",
+    title,
     options(played.setup),
     "",
     headline(played, seconds),
     totals(played.setup, seconds),
     "",
-    "Most confusing moments",
+    moments_heading,
   ]
 
   for index, moment in answers.confusing_moments(seconds) {
@@ -24,8 +34,8 @@ pub fn text(played: Flight) -> Text {
   }
 
   lines.push("")
-  lines.push("Second by second. Inside and In air are as of the second's end.")
-  lines.push(row(["Time", "Entries", "False dives", "Passes", "Inside", "In air"]))
+  lines.push(table_heading)
+  lines.push(row(column_names))
   for second in seconds { lines.push(second_row(second)) }
   lines.join("\n") + "\n"
 }
