@@ -1,0 +1,149 @@
+// Reads the volunteers' counts from a spreadsheet's CSV.
+import csv
+import unicode
+import ./timing { clock, parse_clock }
+
+// What a clicker can show.
+pub type Clicks = Int where 0 <= it <= 99_999
+
+// A running total, which covers the seconds before `time`.
+pub data Reading { time: Size, total: Clicks }
+
+// `readings` leaves out the blanks, and its last is the one at the end of the clip.
+pub type Volunteer { pub readonly name: Text, pub readonly readings: List<Reading> }
+
+// `times` has one for each column of readings, so its last is the clip's length.
+pub data Counts { times: List<Size>, volunteers: List<Volunteer> }
+
+pub data BadCounts { line: Int?, reason: Text }
+
+pub fn BadCounts.message(self) -> Text {
+  if @line is some(line) { "line {line}: {@reason}" } else { @reason }
+}
+
+// A row that has something in it, with the spaces around each cell's text dropped.
+data Row { line: Int, cells: List<Text> }
+
+fn Row.error(self, reason: Str) -> BadCounts { BadCounts { line: @line, reason } }
+
+// Reads the counts for a clip of `length` seconds.
+pub fn parse(contents: [u8], length: Size) -> Counts {
+  var rows = Rows.new(contents)
+  heading = rows.next() else fail BadCounts { line: none, reason: "there's no heading" }
+  times = times_in(heading, length)
+
+  var volunteers = List<Volunteer>(), names = Set<Text>()
+  while rows.next() is some(row) {
+    volunteer = volunteer_in(row, times)
+    if names.has(volunteer.name) { fail row.error("an earlier row has the same name") }
+    names.add(volunteer.name)
+    volunteers.push(volunteer)
+  }
+
+  if volunteers.is_empty() {
+    fail BadCounts { line: none, reason: "there are no volunteers" }
+  }
+
+  Counts { times, volunteers }
+}
+
+fn times_in(heading: Row, length: Size) -> List<Size> {
+  cells = heading.cells
+  if cells.size < 2
+      or cells[0].lower_ascii() != "name"
+      or cells[cells.size - 1].lower_ascii() != "end" {
+    fail heading.error("the heading has to be name, any times, and then end")
+  }
+
+  var times = List<Size>()
+  for column in 1..cells.size - 1 {
+    time = time_in(cells[column])
+      else fail heading.error("the time in column {column + 1} isn't m:ss or mm:ss")
+    previous = times.last() else 0
+    if time <= previous {
+      fail heading.error("{clock(time)} isn't after {clock(previous)}")
+    }
+
+    if time >= length {
+      fail heading.error("{clock(time)} isn't before the clip's end, which is {clock(length)}")
+    }
+
+    times.push(time)
+  }
+
+  times.push(length)
+  times
+}
+
+fn time_in(cell: Str) -> Size? {
+  if cell.size <= "mm:ss".size { parse_clock(cell) } else { none }
+}
+
+fn volunteer_in(row: Row, times: [Size]) -> Volunteer {
+  if row.cells.size != times.size + 1 {
+    fail row.error(
+      "it has {row.cells.size.with_noun("cell")}, and the heading has {times.size + 1}"
+    )
+  }
+
+  name = row.cells[0]
+  if name.is_empty() { fail row.error("the name is empty") }
+  if name.chars.any(is_line_break) { fail row.error("the name has more than one line") }
+
+  var readings = List<Reading>()
+  for column, time in times {
+    cell = row.cells[column + 1]
+    is_end = column == times.size - 1
+    if cell.is_empty() and not is_end { continue }
+
+    which = if is_end { "the reading at the end" } else { "the reading at {clock(time)}" }
+    if cell.is_empty() { fail row.error("{which} is blank") }
+    total = clicks_in(cell) else fail row.error("{which} isn't digits, from 0 to 99999")
+    if readings.last() is some(previous) and total < previous.total {
+      fail row.error("{which} is less than the one before it")
+    }
+
+    readings.push(Reading { time, total })
+  }
+
+  Volunteer { name, readings }
+}
+
+fn clicks_in(cell: Str) -> Clicks? { Clicks.of(try cell.parse_digits(10)) }
+
+fn is_line_break(c: Char) -> Bool { c is '\n'..='\r' | '\u{85}' | '\u{2028}' | '\u{2029}' }
+
+fn without_spaces(cell: Str) -> Text {
+  unicode.trim_where(cell, c => c.is_space() and not is_line_break(c))
+}
+
+// Gives one row at a time, so that a fault in the CSV can't hide a bad row before it.
+type Rows { lines: List<[u8]>, at: Size, reader: csv.LineReader }
+
+fn Rows.new(contents: [u8]) -> Rows {
+  options = csv.Options {
+    leniency: csv.Leniency { trim_around_quotes: true },
+    max_row_bytes: Size.largest(),
+  }
+
+  Rows { lines: contents.split_inclusive('\n'), at: 0, reader: csv.line_reader_with(options) }
+}
+
+fn Rows.next(edit self) -> Row? {
+  while @at < @lines.size {
+    step = @reader.add_line(@lines[@at])
+    @at += 1
+    if step is :invalid(kind) { fail @error(kind) }
+    if step is :need_input { continue }
+
+    cells = @reader.row.map(cell => without_spaces(cell))
+    if cells.any(cell => not cell.is_empty()) { return Row { line: @reader.line, cells } }
+  }
+
+  if @reader.end() is :invalid(kind) { fail @error(kind) }
+  none
+}
+
+fn Rows.error(self, kind: csv.ErrorKind) -> BadCounts {
+  BadCounts { line: @reader.line, reason: "{kind.message()}" }
+}
