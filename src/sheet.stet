@@ -52,12 +52,15 @@ pub fn headline(played: Flight, seconds: [Second]) -> Text {
 
 pub fn totals(setup: Setup, seconds: [Second]) -> Text {
   peak = seconds.map(second => second.count.entries).max() else panic("a clip is never empty")
-  feints = [
-    false_dives(seconds.sum(second => second.distractions.false_dives)),
-    passes(seconds.sum(second => second.distractions.passes)),
-  ]
-  "Busiest second: {peak} in (limit {setup.difficulty.entry_limit})."
-    + " Not counted: {feints.join(" and ")}."
+  not_counted = feints(
+    seconds.sum(second => second.distractions.false_dives),
+    seconds.sum(second => second.distractions.passes),
+  )
+  "Busiest second: {peak} in (limit {setup.difficulty.entry_limit}). Not counted: {not_counted}."
+}
+
+pub fn feints(dive_count: Int, pass_count: Int) -> Text {
+  "{false_dives(dive_count)} and {passes(pass_count)}"
 }
 
 // Sets what a moment looks like beside the truth.
