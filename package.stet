@@ -2,8 +2,9 @@ stet 55 sha384:26ddffcae810c9e652173bd82c143449b901fbec22662ef3d37be99e9c436ea6b
 
 // All that this program may access. If its code needs more, stet check says what to add.
 limits src/main.stet
+  may read $--counts, $--answers
   may edit $--out
-  only src/clip_folder may use files
+  only src/clip_folder, src/scoring may use files
 
 // A test script, which runs the built program and reads the clip that it saves.
 limits test/specks.stet

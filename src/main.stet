@@ -1,4 +1,5 @@
-// The roost command: reads the trainer's options, and saves a clip or prints its answer sheet.
+// The roost command: reads the trainer's options, and saves a clip, prints its answer sheet or
+// scores the volunteers' counts.
 import cli
 import io
 import ./camera
@@ -8,47 +9,69 @@ import ./difficulty { Difficulty }
 import ./flight { Setup }
 import ./picture { Resolution }
 import ./roost { FlockSize }
+import ./scoring
 import ./sheet
 import ./timing { frames_per_second }
 
 // Makes a practice clip of swifts going to roost in a chimney, with its answer sheet.
+// With --counts and --answers, and no other option, it prints how far off the volunteers were.
+// The counts are CSV, with a heading such as "name,0:15,0:30,end" and rows such as "Ann,88,,204".
+// Each reading is a volunteer's running total at that time, and any but the last may be blank.
 data Options {
-  birds: FlockSize,  // how many swifts are in the flock
-  chimney: Chimney = :school,  // where they roost
-  difficulty: Difficulty = :medium,  // how hard they are to count
-  seed: Int = 1,  // another number gives another clip
+  birds: FlockSize?,  // needed for a clip: how many swifts are in the flock
+  chimney: Chimney?,  // where they roost, school by default
+  difficulty: Difficulty?,  // how hard they are to count, medium by default
+  seed: Int?,  // another number gives another clip, 1 by default
   out: cli.File?,  // a new folder for the clip. Without it, only the answer sheet is printed
-  size: Resolution = :small,  // 160, 640, 960, 1280 or 1920 pixels wide
+  size: Resolution?,  // 160, 640, 960, 1280 or 1920 pixels wide, small by default
+  counts: cli.File?,  // the volunteers' counts to score, as CSV
+  answers: cli.File?,  // the answer sheet to score them against, such as clip/answers.txt
 }
+  where (counts is none) == (answers is none), "--counts and --answers have to be given together",
+    counts is not none or birds is not none, "--birds is needed",
+    counts is none
+      or (birds is none
+        and chimney is none
+        and difficulty is none
+        and seed is none
+        and out is none
+        and size is none), "--counts and --answers can't be given with a clip's options"
 
 Options is cli.Cli {
   chimney as "--chimney", difficulty as "--difficulty", out as "-o --out FOLDER", size as "--size"
 }
 
 spec fn is_asked_for(setup: Setup, options: Options) -> Bool {
-  setup.flock_size == options.birds
-    and setup.chimney == options.chimney
-    and setup.difficulty == options.difficulty
-    and setup.seed == options.seed
+  options.birds == setup.flock_size
+    and setup.chimney == (options.chimney else :school)
+    and setup.difficulty == (options.difficulty else :medium)
+    and setup.seed == (options.seed else 1)
 }
 
 fn run(options: Options) {
   // The clip that's flown and filmed is the one that the trainer asked for.
   claim before flight.play(flown, _) { is_asked_for(flown, options) }
   claim before camera.Camera.new(filmed, size) {
-    is_asked_for(filmed, options) and size == options.size
+    is_asked_for(filmed, options) and size == (options.size else :small)
   }
 
+  if options.counts is some(counts) and options.answers is some(answers) {
+    scores = scoring.report(counts.path(), answers.path())
+    io.with_stdout(add => add(scores))
+    return
+  }
+
+  // The defaults are here and not in Options, so that scoring can tell which options were given.
   setup = Setup {
-    flock_size: options.birds,
-    chimney: options.chimney,
-    difficulty: options.difficulty,
-    seed: options.seed,
+    flock_size: options.birds else panic("Options needs --birds for a clip"),
+    chimney: options.chimney else :school,
+    difficulty: options.difficulty else :medium,
+    seed: options.seed else 1,
   }
 
   if options.out is some(folder) {
     // This leaves out the count, since volunteers may be watching.
-    frames = clip_folder.save(folder.path(), setup, options.size)
+    frames = clip_folder.save(folder.path(), setup, options.size else :small)
     Console.print(
       "Saved {frames} frames, to play at {frames_per_second} a second, and the answers."
     )
@@ -60,7 +83,9 @@ fn run(options: Options) {
 fn main() -> u8 {
   // Nothing is flown or saved for a flock that's too large. FlockSize's range sees to that, and
   // this stops it from being widened by mistake.
-  claim before run(accepted) { accepted.birds <= 10_000 }
+  claim before run(accepted) {
+    if accepted.birds is some(birds) { birds <= 10_000 }
+  }
 
   options = cli.read<Options>("roost") catch e { return cli.report(e) }
   run(options) catch e { return io.report(1, "roost: {e}") }

@@ -8,6 +8,7 @@ import server/scenarios {
 }
 import ./camera { Camera, Shot }
 import ./poster
+import ./sample_sheets { twelve_birds }
 
 fn with_tool(scene: fn()) { scenarios.run(main, autostart: false, scene) }
 
@@ -370,5 +371,100 @@ test "a run that loses an early, a middle or its last frame names it, and saves 
     expect run
       == CommandResult { exit_code: 1, stderr: "roost: \"{path}\": no such file or folder\n" }
     expect io.list_names("clip") == ["frames"] and io.list_names("clip/frames").size == 324
+  })
+}
+
+const score = "--counts counts.csv --answers answers.txt"
+
+test "counts are scored against a sheet without its frames, and no file is changed" with scenarios {
+  set_time_limit(120s)
+  expected = """
+    Roost counting practice: scores
+    --birds 200 --chimney school --difficulty hard --seed 1
+
+    True count: 200 swifts in 0:41
+
+    Group of 2: median 187.5, 12.5 under (6.3%). Within 10%: 1.
+      0:00-0:15  median of 2: 79, true 79: exact
+      0:15-0:30  median of 1: 80, true 94: 14 under
+      0:30-0:41  median of 1: 21, true 27: 6 under
+
+    1. Ann: counted 204, 4 over (2.0%)
+      0:00-0:15  counted 88, true 79: 9 over
+      0:15-0:41  counted 116, true 121: 5 under
+      Worst: 0:00-0:15, with 23 false dives and 17 passes behind. See 0:10, 0:12.
+
+    2. Bo: counted 171, 29 under (14.5%)
+      0:00-0:15  counted 70, true 79: 9 under
+      0:15-0:30  counted 80, true 94: 14 under
+      0:30-0:41  counted 21, true 27: 6 under
+      Worst: 0:15-0:30, with 33 false dives and 18 passes behind. See 0:23, 0:24, 0:25.
+    """
+  with_tool(() => {
+    write_file("clip/counts.csv", "name,0:15,0:30,end\nBo,70,150,171\nAnn,88,,204\n")
+    write_file("clip/answers.txt", run_command("--birds 200 --difficulty hard").stdout)
+    (names, files) = (io.list_names("."), clip_files("clip"))
+    expect run_command("--counts clip/counts.csv --answers clip/answers.txt")
+      == CommandResult { stdout: "{expected}\n" }
+    expect clip_files("clip") == files and io.list_names(".") == names
+  })
+}
+
+test "either scoring option alone, or both with any clip option, exits with 2" with scenarios {
+  arguments = each(
+    "--counts counts.csv",
+    "--answers answers.txt",
+    "--counts counts.csv --birds 1",
+    "--answers answers.txt --birds 1",
+    "{score} --birds 12",
+    "{score} --chimney school",
+    "{score} --difficulty medium",
+    "{score} --seed 1",
+    "{score} --size small",
+    "{score} -o clip",
+  )
+  with_tool(() => {
+    write_file("counts.csv", "name,end\nAnn,12\n")
+    write_file("answers.txt", twelve_birds)
+    names = io.list_names(".")
+    run = run_command(arguments)
+    expect run.exit_code == 2 and run.stdout == "" and run.stderr.contains("--counts and --answers")
+    expect io.list_names(".") == names
+  })
+}
+
+test "a file that's missing or bad is named, and nobody is scored" with scenarios {
+  good = "name,end\nAnn,12\n"
+  cut_short = twelve_birds.cut_text("  0:16").0
+  (counts, answers, message) = each<(Str?, Str?, Str)>(
+    (none, twelve_birds, `"counts.csv": no such file or folder`),
+    (good, none, `"answers.txt": no such file or folder`),
+    (good, cut_short, `"answers.txt": the sheet lacks the second 0:16`),
+    (twelve_birds, good, `"answers.txt": it isn't an answer sheet`),
+    ("name,end\n", twelve_birds, `"counts.csv": there are no volunteers`),
+    (
+      "name,0:08,0:12,end\nAnn,5,11,12\n\nBo,6,,5\nAnn,1,2,3\n",
+      twelve_birds,
+      `"counts.csv": line 4: the reading at the end is less than the one before it`,
+    ),
+    (
+      "name,0:10,0:17,end\nAnn,9,12,12\n",
+      twelve_birds,
+      `"counts.csv": line 1: 0:17 isn't before the clip's end, which is 0:17`,
+    ),
+  )
+  with_tool(() => {
+    if counts is some(text) { write_file("counts.csv", text) }
+    if answers is some(text) { write_file("answers.txt", text) }
+    expect run_command(score) == CommandResult { exit_code: 1, stderr: "roost: {message}\n" }
+  })
+}
+
+test "the help explains scoring, and a clip still needs --birds" with scenarios {
+  with_tool(() => {
+    help = run_command("--help").stdout
+    expect ["--counts", "--answers", "name,0:15,0:30,end"].all(words => help.contains(words))
+    expect run_command("--seed 2")
+      == CommandResult { exit_code: 2, stderr: "roost: --birds is needed (see --help)\n" }
   })
 }
