@@ -30,6 +30,21 @@ pub type AnswerKey {
   pub readonly rows: List<Row>,
   pub readonly moments: List<Size>,  // The confusing seconds, in order of time.
 }
+  claim adds_up(@rows, @totals)
+
+spec fn adds_up(rows: [Row], totals: Totals) -> Bool {
+  rows.size == totals.length
+    and totals.flock_size > 0
+    and rows.sum(row => row.entries) == totals.flock_size
+    and rows.sum(row => row.false_dives) == totals.false_dives
+    and rows.sum(row => row.passes) == totals.passes
+    and (any row in rows { row.entries == totals.busiest })
+    and every second, row in rows {
+      row.entries <= totals.busiest
+        and row.inside == rows[..second + 1].sum(earlier => earlier.entries)
+        and row.inside + row.in_air == totals.flock_size
+    }
+}
 
 pub type BadSheet =
   | not_a_sheet
@@ -81,10 +96,15 @@ pub fn parse(contents: [u8]) -> AnswerKey {
 }
 
 fn check_table(rows: [Row], totals: Totals) {
+  proved require totals.flock_size > 0
+  claim succeeds == adds_up(rows, totals)
+
   if rows.size < totals.length { fail BadSheet.lacks_second(rows.size) }
 
   var inside = 0
   for second, row in rows {
+    invariant inside == rows[..second].sum(earlier => earlier.entries)
+
     inside += row.entries
     if row.inside != inside or row.in_air != totals.flock_size - inside {
       fail BadSheet.wrong_row(second)

@@ -11,9 +11,26 @@ pub data Reading { time: Size, total: Clicks }
 
 // `readings` leaves out the blanks, and its last is the one at the end of the clip.
 pub type Volunteer { pub readonly name: Text, pub readonly readings: List<Reading> }
+  claim @readings.size > 0 and are_rising(@readings)
+
+spec fn are_rising(readings: [Reading]) -> Bool {
+  every later, reading in readings {
+    reading.time > 0 and every earlier in 0..later {
+      readings[earlier].time < reading.time and readings[earlier].total <= reading.total
+    }
+  }
+}
+
+pub fn Volunteer.last_reading(self) -> Reading { @readings[@readings.size - 1] }
 
 // `times` has one for each column of readings, so its last is the clip's length.
 pub data Counts { times: List<Size>, volunteers: List<Volunteer> }
+
+// Whether there's someone to score, and everyone counted to the end of a clip of this length.
+pub spec fn Counts.is_for(self, length: Int) -> Bool {
+  @volunteers.size > 0
+    and every volunteer in @volunteers { volunteer.last_reading().time == length }
+}
 
 pub data BadCounts { line: Int?, reason: Text }
 
@@ -28,6 +45,9 @@ fn Row.error(self, reason: Str) -> BadCounts { BadCounts { line: @line, reason }
 
 // Reads the counts for a clip of `length` seconds.
 pub fn parse(contents: [u8], length: Size) -> Counts {
+  proved require length > 0
+  claim if succeeds { result.is_for(length) }
+
   var rows = Rows.new(contents)
   heading = rows.next() else fail BadCounts { line: none, reason: "there's no heading" }
   times = times_in(heading, length)
@@ -47,7 +67,16 @@ pub fn parse(contents: [u8], length: Size) -> Counts {
   Counts { times, volunteers }
 }
 
+spec fn are_column_times(times: [Size]) -> Bool {
+  every later, time in times {
+    time > 0 and every earlier in 0..later { times[earlier] < time }
+  }
+}
+
 fn times_in(heading: Row, length: Size) -> List<Size> {
+  proved require length > 0
+  claim if succeeds { are_column_times(result) and result.last() == length }
+
   cells = heading.cells
   if cells.size < 2
       or cells[0].lower_ascii() != "name"
@@ -80,6 +109,9 @@ fn time_in(cell: Str) -> Size? {
 }
 
 fn volunteer_in(row: Row, times: [Size]) -> Volunteer {
+  proved require times.size > 0 and are_column_times(times)
+  claim if succeeds { times.last() == result.last_reading().time }
+
   if row.cells.size != times.size + 1 {
     fail row.error(
       "it has {row.cells.size.with_noun("cell")}, and the heading has {times.size + 1}"
@@ -92,6 +124,10 @@ fn volunteer_in(row: Row, times: [Size]) -> Volunteer {
 
   var readings = List<Reading>()
   for column, time in times {
+    invariant are_rising(readings)
+    invariant every reading in readings { column > 0 and reading.time <= times[column - 1] }
+    invariant if column == times.size { readings.last()?.time == times.last() }
+
     cell = row.cells[column + 1]
     is_end = column == times.size - 1
     if cell.is_empty() and not is_end { continue }

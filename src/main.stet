@@ -55,6 +55,9 @@ fn run(options: Options) {
     is_asked_for(filmed, options) and size == (options.size else :small)
   }
 
+  // Scoring flies and saves nothing.
+  claim if options.counts is not none { flight.play never called and clip_folder.save never called }
+
   if options.counts is some(counts) and options.answers is some(answers) {
     scores = scoring.report(counts.path(), answers.path())
     io.with_stdout(add => add(scores))

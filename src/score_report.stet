@@ -2,17 +2,19 @@
 import ./answer_key { AnswerKey }
 import ./counts { Counts }
 import ./group { Group, Median }
-import ./scores { Standing, Tally, Worst }
+import ./scores { Score, Tally, Worst }
 import ./sheet
 import ./timing { clock }
 
 pub fn text(counted: Counts, key: AnswerKey) -> Text {
-  standings = scores.standings(counted.volunteers, key)
+  proved require counted.is_for(key.totals.length)
+
+  all = scores.closest_first(counted.volunteers, key)
   var lines: List<Text> = ["Roost counting practice: scores", key.options, "", key.headline, ""]
-  lines.append(group_lines(group.of(standings.map(standing => standing.score), counted.times)))
-  for standing in standings {
+  lines.append(group_lines(group.of(all, counted.times)))
+  for score in all {
     lines.push("")
-    lines.append(volunteer_lines(standing))
+    lines.append(volunteer_lines(score, score.rank_among(all)))
   }
 
   lines.join("\n") + "\n"
@@ -36,10 +38,9 @@ fn group_lines(whole: Group) -> List<Text> {
   lines
 }
 
-fn volunteer_lines(standing: Standing) -> List<Text> {
-  score = standing.score
+fn volunteer_lines(score: Score, rank: Int) -> List<Text> {
   var lines: List<Text> = [
-    "{standing.rank}. {score.name}: counted {score.total.counted},"
+    "{rank}. {score.name}: counted {score.total.counted},"
       + " {total_error(2 * score.total.counted, score.total.truth)}",
   ]
 
@@ -83,4 +84,11 @@ fn total_error(halves: Int, truth: Int) -> Text {
   "{error(halves, truth)} ({tenths / 10}.{tenths % 10}%)"
 }
 
-fn tenths_of_a_percent(part: Int, whole: Int) -> Int { (2000 * part + whole) / (2 * whole) }
+fn tenths_of_a_percent(part: Int, whole: Int) -> Int {
+  require part >= 0 and whole > 0
+
+  // It's the nearest, and of two that are as near, the greater.
+  claim -whole < 2 * (result * whole - 1000 * part) <= whole
+
+  (2000 * part + whole) / (2 * whole)
+}

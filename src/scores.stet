@@ -1,9 +1,9 @@
 // Works out how far off each volunteer was, and ranks them.
-import ./answer_key { AnswerKey }
-import ./counts { Volunteer }
+import ./answer_key { AnswerKey, Birds }
+import ./counts { Clicks, Volunteer }
 
 // A count, beside the number of birds that really went in.
-pub data Tally { counted: Int, truth: Int }
+pub data Tally { counted: Clicks, truth: Birds }
 
 // This is positive if too many were counted.
 pub fn Tally.error(self) -> Int { @counted - @truth }
@@ -18,36 +18,84 @@ pub data Score { name: Text, total: Tally, stretches: List<Stretch>, worst: Wors
 
 pub fn Score.birds_off(self) -> Int { @total.error().abs() }
 
-pub data Standing { rank: Int, score: Score }
+spec fn is_closest_first(all: [Score]) -> Bool {
+  every later, score in all {
+    every earlier in 0..later { all[earlier].birds_off() <= score.birds_off() }
+  }
+}
 
 // Scores everyone, and lists them from the closest total to the furthest.
-pub fn standings(volunteers: [Volunteer], key: AnswerKey) -> List<Standing> {
+pub fn closest_first(volunteers: [Volunteer], key: AnswerKey) -> List<Score> {
+  proved require every volunteer in volunteers { volunteer.last_reading().time == key.rows.size }
+
+  // Everyone is listed exactly once, with a score that comes from their own readings alone.
+  claim is_permutation(result, volunteers.map(volunteer => score_of(volunteer, key)))
+  claim is_closest_first(result)
+
   var all = volunteers.map(volunteer => score_of(volunteer, key))
   all.sort_by(score => score.birds_off())  // The sort is stable, so ties keep the file's order.
+  all
+}
 
-  var ranked = List<Standing>(), rank = 1
-  for at, score in all {
-    if at > 0 and score.birds_off() > all[at - 1].birds_off() { rank = at + 1 }
-    ranked.push(Standing { rank, score })
+pub fn Score.rank_among(self, all: [Score]) -> Int {
+  proved require is_closest_first(all)
+  claim result == 1 + all.count(other => other.birds_off() < @birds_off())
+
+  1 + all.partition_point(other => other.birds_off() < @birds_off())
+}
+
+// Whether each second of a clip is in exactly one of the stretches.
+spec fn covers_once(stretches: [Stretch], length: Int) -> Bool {
+  every second in 0..length {
+    stretches.count(stretch => stretch.start <= second < stretch.end) == 1
   }
+}
 
-  ranked
+spec fn is_true(stretch: Stretch, key: AnswerKey) -> Bool {
+  stretch.start < stretch.end <= key.rows.size
+    and stretch.tally.truth == key.rows[stretch.start..stretch.end].sum(row => row.entries)
 }
 
 fn score_of(volunteer: Volunteer, key: AnswerKey) -> Score {
-  last = volunteer.readings[volunteer.readings.size - 1]
+  proved require volunteer.last_reading().time == key.rows.size
+  claim result.name == volunteer.name and result.total.counted == volunteer.last_reading().total
+  claim result.total.truth == key.totals.flock_size
+  claim covers_once(result.stretches, key.totals.length)
+
+  // A true count is of entries alone, and never of false dives or passes.
+  claim every stretch in result.stretches { is_true(stretch, key) }
+  claim result.stretches.sum(stretch => stretch.tally.truth) == key.totals.flock_size
+  claim result.stretches.sum(stretch => stretch.tally.counted - stretch.tally.truth)
+    == result.total.counted - result.total.truth
+
   stretches = stretches_of(volunteer, key)
   Score {
     name: volunteer.name,
-    total: Tally { counted: last.total, truth: key.totals.flock_size },
+    total: Tally { counted: volunteer.last_reading().total, truth: key.totals.flock_size },
     worst: worst_of(stretches, key),
     stretches,
   }
 }
 
 fn stretches_of(volunteer: Volunteer, key: AnswerKey) -> List<Stretch> {
+  proved require volunteer.last_reading().time == key.rows.size
+  claim covers_once(result, key.rows.size)
+  claim every stretch in result { is_true(stretch, key) }
+  claim result.sum(stretch => stretch.tally.truth) == key.totals.flock_size
+  claim result.sum(stretch => stretch.tally.counted - stretch.tally.truth)
+    == volunteer.last_reading().total - key.totals.flock_size
+
   var stretches = List<Stretch>(), start: Size = 0, so_far = 0
-  for reading in volunteer.readings {
+  for at, reading in volunteer.readings {
+    invariant start == if at == 0 { 0 } else { volunteer.readings[at - 1].time }
+    invariant so_far == if at == 0 { 0 } else { volunteer.readings[at - 1].total }
+    invariant covers_once(stretches, start)
+    invariant every stretch in stretches { is_true(stretch, key) and stretch.end <= start }
+    invariant stretches.sum(stretch => stretch.tally.truth)
+      == key.rows[..start].sum(row => row.entries)
+    invariant stretches.sum(stretch => stretch.tally.counted - stretch.tally.truth)
+      == so_far - key.rows[..start].sum(row => row.entries)
+
     truth = key.rows[start..reading.time].sum(row => row.entries)
     tally = Tally { counted: reading.total - so_far, truth }
     stretches.push(Stretch { start, end: reading.time, tally })

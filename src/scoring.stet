@@ -13,6 +13,8 @@ pub BadFile is Shown {
 }
 
 pub fn report(counts_path: Path, answers_path: Path) -> Text {
+  claim never uses files except [files.read]
+
   // The sheet comes first, since the counts' times have to be within its clip.
   answers = io.read(answers_path)
   key = answer_key.parse(answers) catch e {
