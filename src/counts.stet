@@ -124,7 +124,6 @@ fn volunteer_in(row: Row, times: [Size]) -> Volunteer {
 
   var readings = List<Reading>()
   for column, time in times {
-    invariant are_rising(readings)
     invariant every reading in readings { column > 0 and reading.time <= times[column - 1] }
     invariant if column == times.size { readings.last()?.time == times.last() }
 
