@@ -1,8 +1,8 @@
 # Notes
 
 ## Open questions
-- The counts' times are m:ss or mm:ss, so 99:59 is the latest. The largest flocks at easy make clips
-  that are longer than that. Should a time such as 105:00 be allowed? For now it's refused, and the last
+- The counts' times are m:ss or mm:ss, so 99:59 is the latest. But 10,000 birds at easy make a clip
+  of two hours. Should a time such as 105:00 be allowed? For now it's refused, and the last
   stretch runs on to the clip's end.
 
 ## Rules that must always hold
@@ -56,7 +56,7 @@
 - The sheet is read before the counts, so if both are bad, it's the sheet that's named.
 - A sheet's totals are its `--birds`, true count, length, busiest second, false dives and passes. Each
   has to agree with the table, and so do the birds that reached the rim and went in at each confusing
-  moment. The entry limit and the `#` bars aren't compared with anything.
+  moment. The entry limit, the `#` bars and the choice of moments are taken as they are.
 - A sheet still serves with CRLF, a byte-order mark, other spacing, or no line break at its end. So does
   one for more than 10,000 birds, from before that limit.
 - Both files are UTF-8. In the counts, a tab or a no-break space around a cell's text is a space, and a
