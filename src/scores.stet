@@ -18,6 +18,12 @@ pub data Score { name: Text, total: Tally, stretches: List<Stretch>, worst: Wors
 
 pub fn Score.birds_off(self) -> Int { @total.error().abs() }
 
+// As a claim on birds_off itself, this would stop the prover from following a sort by it.
+pub proof fn over_and_under_are_alike(score: Score) {
+  claim score.birds_off()
+    == max(score.total.counted - score.total.truth, score.total.truth - score.total.counted)
+}
+
 spec fn is_closest_first(all: [Score]) -> Bool {
   every later, score in all {
     every earlier in 0..later { all[earlier].birds_off() <= score.birds_off() }
