@@ -1,9 +1,9 @@
 # Notes
 
 ## Open questions
-- The counts' times are m:ss or mm:ss, so 99:59 is the latest. But 10,000 birds at easy make a clip
-  of two hours. Should a time such as 105:00 be allowed? For now it's refused, and the last
-  stretch runs on to the clip's end.
+- A `--length` is refused only if the flock can't go in by then within the entry limit. Close to that
+  length there's no time for lulls, and the birds go in steadily at the limit. Should a clip that's
+  too short for lulls be refused too? For now it's made.
 
 ## Rules that must always hold
 1. No bird is lost or made up: birds in the air plus birds inside always equal the flock size.
@@ -22,12 +22,18 @@
    else.
 10. Nobody is scored against a sheet that's cut short or doesn't add up.
 11. Scoring flies nothing and saves nothing. If it fails, it prints no scores.
+12. A clip that's made with `--length` lasts exactly that long, and its whole flock goes in. A length
+    that's too short for that under rule 3 is refused before anything is flown or saved.
+13. Without `--length`, every clip, sheet and score is byte for byte as it was before that option.
 
 ## Other rules
 - A chimney is one of three: `house`, `school` or `mill`.
 - The whole flock goes in. A clip runs until the last bird is inside, so the true count is the flock
   size.
-- The last bird may fly alone for as long as its feints take.
+- Without `--length`, the last bird may fly alone for as long as its feints take.
+- With `--length`, a burst that's pressed past the entry limit runs on into the next lull. Near the end,
+  feints come sooner or entries later, so that the birds that feint are back in time to go in.
+- The shortest length for a flock doesn't depend on the seed or the chimney.
 - A bird counts in the first frame in which its body is below the rim. A false dive or a pass is
   listed in the second in which it reaches the rim.
 - The flock has five seconds to gather before the first dive. A clip ends on a whole second, after
@@ -54,9 +60,11 @@
   the answers, and that's enough.
 - A clip option is refused beside `--counts` and `--answers` even if it's given its default value.
 - The sheet is read before the counts, so if both are bad, it's the sheet that's named.
-- A sheet's totals are its `--birds`, true count, length, busiest second, false dives and passes. Each
-  has to agree with the table, and so do the birds that reached the rim and went in at each confusing
-  moment. The entry limit, the `#` bars and the choice of moments are taken as they are.
+- A sheet's totals are its `--birds`, any `--length`, and its true count, length, busiest second, false
+  dives and passes. Each has to agree with the table, and so do the birds that reached the rim and went
+  in at each confusing moment. The entry limit, the `#` bars and the choice of moments are taken as
+  they are, and a sheet's `--length` needn't be in the option's range.
+- 99:59 is the latest time in the counts. In a longer clip, the last stretch runs on to the end.
 - A sheet still serves with CRLF, a byte-order mark, other spacing, or no line break at its end. So does
   one for more than 10,000 birds, from before that limit.
 - Both files are UTF-8. In the counts, a tab or a no-break space around a cell's text is a space, and a
