@@ -20,6 +20,9 @@ pub data Totals {
   passes: Birds,
 }
 
+// The totals that the sheet's options asked for.
+data Request { flock_size: Birds, length: Size? }
+
 data Moment { second: Size, reached_rim: Birds, entries: Birds }
 
 // A sheet that's whole and adds up.
@@ -70,7 +73,7 @@ pub fn parse(contents: [u8]) -> AnswerKey {
   var lines = Lines.new(text)
   if not lines.skip(sheet.title) { fail BadSheet.not_a_sheet }
 
-  (options, asked_for) = lines.read(line => (line.trim(), try flock_size_in(line)))
+  (options, asked_for) = lines.read(line => (line.trim(), try request_in(line)))
   (headline, (flock_size, length)) = lines.read(line => (line.trim(), try headline_in(line)))
   (busiest, false_dives, passes) = lines.read(totals_in)
   totals = Totals { flock_size, length, busiest, false_dives, passes }
@@ -91,7 +94,8 @@ pub fn parse(contents: [u8]) -> AnswerKey {
   }
 
   check_table(rows, totals)
-  if asked_for != flock_size { fail BadSheet.wrong_totals }
+  if asked_for.flock_size != flock_size { fail BadSheet.wrong_totals }
+  if asked_for.length is some(seconds) and seconds != length { fail BadSheet.wrong_totals }
   AnswerKey { options, headline, totals, rows, moments: checked_moments(moments, rows) }
 }
 
@@ -175,11 +179,18 @@ fn birds_in(word: Str) -> Birds? {
   if word == "{number}" or word == number.with_commas() { Birds.of(number) } else { none }
 }
 
-fn flock_size_in(line: Str) -> Birds? {
-  ["--birds", birds, "--chimney", chimney, "--difficulty", difficulty, "--seed", seed] =
-    line.words().list() else return none
+fn request_in(line: Str) -> Request? {
+  words = line.words().list()
+  ["--birds", birds, "--chimney", chimney, "--difficulty", difficulty, "--seed", seed, ..] =
+    words else return none
   _ = (try Chimney.from_name(chimney), try Difficulty.from_name(difficulty), try seed.to_int())
-  birds_in(birds)
+  length: Size? = match words[8..] {
+    [] => none
+    ["--length", time] => try parse_clock(time)
+    else => return none
+  }
+
+  Request { flock_size: try birds_in(birds), length }
 }
 
 // Returns the true count and the clip's length.

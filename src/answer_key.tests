@@ -43,6 +43,13 @@ test "a sheet of over 100 minutes and over 10,000 birds serves" {
     == Totals { flock_size: 12_200, length: 6100, busiest: 2, false_dives: 6100, passes: 18_300 }
 }
 
+test "a sheet serves if its options end with its length" {
+  plain = made_up(List.filled(75, Dives { entries: 1, false_dives: 0, passes: 0 }), [])
+  key = parse(plain.replace("--seed -7", "--seed -7 --length 1:15"))
+  expect key.options == "--birds 75 --chimney mill --difficulty expert --seed -7 --length 1:15"
+  expect key.totals == parse(plain).totals
+}
+
 test "a sheet that's cut short anywhere is refused" {
   for size in 0..twelve_birds.trim_end().size { expect parse(twelve_birds[..size]) fails _ }
 }
@@ -65,6 +72,12 @@ test "a change to any digit in the table is refused" {
 test "a sheet that disagrees with itself is refused, with the reason" {
   (from, to, reason) = each(
     ("--birds 12", "--birds 13", "the sheet's totals disagree with its table"),
+    ("--seed 1", "--seed 1 --length 0:16", "the sheet's totals disagree with its table"),
+    ("--seed 1", "--seed 1 --length 1:17", "the sheet's totals disagree with its table"),
+    ("--seed 1", "--seed 1 --length", "line 2 isn't what an answer sheet has there"),
+    ("--seed 1", "--seed 1 --length 17", "line 2 isn't what an answer sheet has there"),
+    ("--seed 1", "--seed 1 --length 0:17 x", "line 2 isn't what an answer sheet has there"),
+    ("--seed 1", "--seed 1 --size 0:17", "line 2 isn't what an answer sheet has there"),
     ("12 swifts", "13 swifts", "Entries, Inside and In air don't add up at 0:00"),
     ("in 0:17", "in 0:16", "the sheet's totals disagree with its table"),
     ("in 0:17", "in 0:18", "the sheet lacks the second 0:17"),
