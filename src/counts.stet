@@ -1,7 +1,7 @@
 // Reads the volunteers' counts from a spreadsheet's CSV.
 import csv
 import unicode
-import ./timing { clock, parse_clock }
+import ./timing { clock, parse_short_clock }
 
 // What a clicker can show.
 pub type Clicks = Int where 0 <= it <= 99_999
@@ -86,7 +86,7 @@ fn times_in(heading: Row, length: Size) -> List<Size> {
 
   var times = List<Size>()
   for column in 1..cells.size - 1 {
-    time = time_in(cells[column])
+    time = parse_short_clock(cells[column])
       else fail heading.error("the time in column {column + 1} isn't m:ss or mm:ss")
     previous = times.last() else 0
     if time <= previous {
@@ -102,10 +102,6 @@ fn times_in(heading: Row, length: Size) -> List<Size> {
 
   times.push(length)
   times
-}
-
-fn time_in(cell: Str) -> Size? {
-  if cell.size <= "mm:ss".size { parse_clock(cell) } else { none }
 }
 
 fn volunteer_in(row: Row, times: [Size]) -> Volunteer {

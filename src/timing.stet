@@ -21,6 +21,11 @@ pub fn parse_clock(text: Str) -> Size? {
   Size.of(60 * try Size.of(try minutes.parse_digits(10)) + past_minute)
 }
 
+// Reads a time that's written as m:ss or mm:ss.
+pub fn parse_short_clock(text: Str) -> Size? {
+  if text.size <= "mm:ss".size { parse_clock(text) } else { none }
+}
+
 test "a time reads back" (seconds: Size) { expect parse_clock(clock(seconds)) == seconds }
 
 test "what isn't a time is refused" {
