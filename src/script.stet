@@ -6,9 +6,9 @@ import ./roost { FlockSize, Move }
 import ./timing { frames_per_second }
 
 // The flock has this long to form its funnel before the first burst.
-const gathering_seconds = 5.0
+pub const gathering_seconds = 5
 
-// One bird's move, to begin `wait` frames after the move before it.
+// One bird's move, to begin `wait` ticks after the move before it. In a flight, a tick is a frame.
 pub data Cue { wait: Int, move: Move }
 
 // Whether the script has this many such moves for each 100 birds, or less than one move more.
@@ -16,7 +16,12 @@ spec fn has_rate(cues: [Cue], move: Move, per_hundred: Int, birds: Int) -> Bool 
   0 <= 100 * cues.count(cue => cue.move == move) - per_hundred * birds < 100
 }
 
-pub fn write(flock_size: FlockSize, difficulty: Difficulty, edit rng: Rng) -> List<Cue> {
+pub fn write(
+  flock_size: FlockSize,
+  difficulty: Difficulty,
+  edit rng: Rng,
+  ticks_per_second: Int = frames_per_second,
+) -> List<Cue> {
   // Every bird gets its turn to go in.
   claim result.count(cue => cue.move is :entry) == flock_size
 
@@ -30,10 +35,15 @@ pub fn write(flock_size: FlockSize, difficulty: Difficulty, edit rng: Rng) -> Li
     invariant has_rate(cues, :false_dive, difficulty.false_dives, flock_size - left)
     invariant has_rate(cues, :pass_behind, difficulty.passes, flock_size - left)
 
-    lull = if cues.is_empty() { gathering_seconds } else { difficulty.lull * (0.6 + rng.float()) }
+    lull = if cues.is_empty() {
+      F64(gathering_seconds)
+    } else {
+      difficulty.lull * (0.6 + rng.float())
+    }
+
     entries = min(left, burst_size(flock_size, difficulty, edit rng))
     moves = burst_moves(flock_size - left, entries, difficulty, edit rng)
-    cues.append(paced(moves, lull, difficulty, edit rng))
+    cues.append(paced(moves, lull, difficulty, edit rng, ticks_per_second))
     left -= entries
   }
 
@@ -81,18 +91,24 @@ fn burst_moves(earlier: Size, entries: Int, difficulty: Difficulty, edit rng: Rn
 
 // Spaces out a burst's moves, so that it swells to about the entry limit and then dies away. This
 // only sets the pace. It's the Roost that enforces the limit.
-fn paced(moves: [Move], lull: F64, difficulty: Difficulty, edit rng: Rng) -> List<Cue> {
+fn paced(
+  moves: [Move],
+  lull: F64,
+  difficulty: Difficulty,
+  edit rng: Rng,
+  ticks_per_second: Int,
+) -> List<Cue> {
   claim every kind: Move {
     result.count(cue => cue.move == kind) == moves.count(move => move == kind)
   }
 
   moves_per_entry = 1.0 + F64(difficulty.false_dives + difficulty.passes) / 100.0
   peak_rate = F64(difficulty.entry_limit) * moves_per_entry * (0.75 + 0.45 * rng.float())
-  var cues = List<Cue>(), seconds = lull, previous_frame = 0
+  var cues = List<Cue>(), seconds = lull, previous_tick = 0
   for index, move in moves {
-    frame = (seconds * F64(frames_per_second)).to_int() else panic("a burst lasts only seconds")
-    cues.push(Cue { wait: frame - previous_frame, move })
-    previous_frame = frame
+    tick = (seconds * F64(ticks_per_second)).to_int() else panic("a burst lasts only seconds")
+    cues.push(Cue { wait: tick - previous_tick, move })
+    previous_tick = tick
     swell = (pi * (F64(index) + 0.5) / F64(moves.size)).sin()
     seconds += (0.3 + 1.4 * rng.float()) / (peak_rate * (0.3 + 0.7 * swell))
   }

@@ -37,7 +37,7 @@ test "a burst has README.md's rates of false dives and passes, rounded up" {
 
   // The feints are mixed in among the entries, and pacing keeps them all.
   expect moves[..entries / 2].any(move => move is not :entry)
-  expect paced(moves, 2, difficulty, edit rng).map(cue => cue.move) == moves
+  expect paced(moves, 2, difficulty, edit rng, 25).map(cue => cue.move) == moves
 }
 
 test "the flock has five seconds to gather" (difficulty: Difficulty, seed: Int) {
