@@ -4,16 +4,24 @@ import random { Rng }
 import ./chimney { Chimney }
 import ./difficulty { Difficulty }
 import ./flocking { Bird, lowest_circling }
+import ./length { Length }
 import ./roost { Activity, FlockSize, Move, Roost }
 import ./route { Route }
 import ./script { Cue }
+import ./timetable
 import ./timing { approach_frames, frames_per_second, recovery_frames }
 
 // A bird this many meters from the mouth can reach it on time at a natural speed.
 const best_diving_distance: F32 = 4.8
 
-// All that decides what happens in a clip.
-pub data Setup { flock_size: FlockSize, chimney: Chimney, difficulty: Difficulty, seed: Int }
+// All that decides what happens in a clip. With no length, it lasts as long as the flock takes.
+pub data Setup {
+  flock_size: FlockSize,
+  chimney: Chimney,
+  difficulty: Difficulty,
+  seed: Int,
+  length: Length? = none,
+}
 
 // Whether a bird is still bound by this route. An entry binds it for good.
 spec fn is_current(route: Route, frame: Int) -> Bool {
@@ -122,10 +130,17 @@ pub fn play<E>(setup: Setup, watch: fn(Flight) fails E) -> Flight {
     }
 
     watch(flight)
-    if flight.roost.in_air() == 0 {
-      empty_frames += 1
-      ends_second = (flight.roost.frame + 1) % frames_per_second == 0
-      if ends_second and empty_frames > frames_per_second { return flight }
+    if flight.roost.in_air() == 0 { empty_frames += 1 }
+
+    shown = flight.roost.frame + 1
+    may_end = shown % frames_per_second == 0 and empty_frames > frames_per_second
+    if setup.length is some(length) {
+      if shown == length.frames() {
+        if not may_end { panic("a timetable gets the whole flock in on time") }
+        return flight
+      }
+    } else if may_end {
+      return flight
     }
 
     flight.advance()
@@ -137,7 +152,12 @@ fn Flight.new(setup: Setup) -> Flight {
 
   var rng = random.new(setup.seed)
   birds = List.filled_by(setup.flock_size, _ => Bird.arriving(setup.flock_size, edit rng))
-  cues = script.write(setup.flock_size, setup.difficulty, edit rng).reversed()
+  in_order = match setup.length {
+    some(length) => timetable.write(setup.flock_size, setup.difficulty, length, edit rng)
+    none => script.write(setup.flock_size, setup.difficulty, edit rng)
+  }
+
+  cues = in_order.reversed()
   roost = Roost(setup.flock_size, setup.difficulty)
   Flight { setup, roost, routes: [], birds, latest_route: Map(), cues, waited: 0, rng }
 }

@@ -41,6 +41,11 @@ fn observe(setup: Setup) {
   expect finished.cues.is_empty()
   expect (finished.roost.frame + 1) % 25 == 0
   expect entries.all(frame => frame + 25 <= finished.roost.frame)
+  if setup.length is some(length) {
+    expect finished.roost.frame + 1 == 25 * length.seconds
+    expect entries.any(frame => frame / 25 >= length.seconds - 5)
+    expect finished.routes[0].at_rim == 5 * 25 + approach_frames
+  }
 }
 
 test "the record agrees with what the birds are seen to do" (small: SmallSetup) {
@@ -54,6 +59,28 @@ test "it also agrees in a flock that's large enough to reach the entry limit" {
   (difficulty, flock_size) =
     each((Difficulty.easy, 40), (:medium, 90), (:hard, 150), (:expert, 250))
   observe(Setup { flock_size, chimney: each(Chimney.all), difficulty, seed: 1 })
+}
+
+test "a small flock fills the length that it's given" (small: SmallSetup) {
+  set_time_limit(120s)
+  SmallSetup { flock_size, chimney, difficulty, seed } = small
+  observe(Setup { flock_size, chimney, difficulty, seed, length: Length { seconds: each(20, 45) } })
+}
+
+test "the most birds that fit in a length all go in, and no dive is held up" {
+  set_time_limit(120s)
+  (difficulty, flock_size) =
+    each((Difficulty.easy, 39), (:medium, 104), (:hard, 195), (:expert, 325))
+  length = Length { seconds: 20 }
+  setup = Setup { flock_size, chimney: :mill, difficulty, seed: each(1..4), length }
+  observe(setup)
+
+  cues = Flight(setup).cues.reversed()
+  var at_rim = approach_frames
+  for index, route in play(setup, _ => {}).routes {
+    at_rim += cues[index].wait
+    expect route.at_rim == at_rim and route.move == cues[index].move
+  }
 }
 
 test "the script is flown in order, and no dive comes early" (small: SmallSetup) {

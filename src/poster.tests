@@ -3,6 +3,7 @@
 import ./chimney { Chimney }
 import ./difficulty { Difficulty }
 import ./flight { Setup }
+import ./length { Length }
 import ./outlines
 
 data Point { x: F64, y: F64 }
@@ -169,6 +170,21 @@ test "no text is cut off or overlaps anything in a real clip's picture" {
   (flock_size, difficulty) = (each(1, 200), each(Difficulty.all))
   setup = Setup { flock_size, chimney: :school, difficulty, seed: Int.min_value() }
   expect_clear_text(svg(flight.play(setup, _ => {})))
+}
+
+test "the options end with the length, and still fit in the picture" {
+  length = Length { seconds: 600 }
+  setup = Setup {
+    flock_size: 2,
+    chimney: :school,
+    difficulty: :medium,
+    seed: Int.min_value(),
+    length,
+  }
+
+  page = svg(flight.play(setup, _ => {}))
+  expect page.contains(" --seed {Int.min_value()} --length 10:00</text>")
+  expect_clear_text(page)
 }
 
 test "no text is cut off or overlaps anything when every second is as busy as the busiest" {

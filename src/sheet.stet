@@ -42,8 +42,9 @@ pub fn text(played: Flight) -> Text {
 
 // The options that make this clip again.
 pub fn options(setup: Setup) -> Text {
+  length = if setup.length is some(asked) { " --length {asked}" } else { "" }
   "--birds {setup.flock_size} --chimney {setup.chimney.name} --difficulty {setup.difficulty.name}"
-    + " --seed {setup.seed}"
+    + " --seed {setup.seed}{length}"
 }
 
 pub fn headline(played: Flight, seconds: [Second]) -> Text {
