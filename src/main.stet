@@ -7,13 +7,17 @@ import ./chimney { Chimney }
 import ./clip_folder
 import ./difficulty { Difficulty }
 import ./flight { Setup }
+import ./length { Length }
 import ./picture { Resolution }
 import ./roost { FlockSize }
 import ./scoring
 import ./sheet
-import ./timing { frames_per_second }
+import ./timetable
+import ./timing { clock, frames_per_second }
 
 // Makes a practice clip of swifts going to roost in a chimney, with its answer sheet.
+// With --length, the bursts and lulls fill just that time, so that it doesn't give the count away.
+// A length is refused if the flock can't go in by then, within the difficulty's entry limit.
 // With --counts and --answers, and no other option, it prints how far off the volunteers were.
 // The counts are CSV, with a heading such as "name,0:15,0:30,end" and rows such as "Ann,88,,204".
 // Each reading is a volunteer's running total at that time, and any but the last may be blank.
@@ -22,6 +26,7 @@ data Options {
   chimney: Chimney?,  // where they roost, school by default
   difficulty: Difficulty?,  // how hard they are to count, medium by default
   seed: Int?,  // another number gives another clip, 1 by default
+  length: Length?,  // how long the clip lasts, from 0:20 to 99:59, or else as long as it takes
   out: cli.File?,  // a new folder for the clip. Without it, only the answer sheet is printed
   size: Resolution?,  // 160, 640, 960, 1280 or 1920 pixels wide, small by default
   counts: cli.File?,  // the volunteers' counts to score, as CSV
@@ -34,11 +39,16 @@ data Options {
         and chimney is none
         and difficulty is none
         and seed is none
+        and length is none
         and out is none
         and size is none), "--counts and --answers can't be given with a clip's options"
 
 Options is cli.Cli {
-  chimney as "--chimney", difficulty as "--difficulty", out as "-o --out FOLDER", size as "--size"
+  chimney as "--chimney",
+  difficulty as "--difficulty",
+  length as "--length M:SS",
+  out as "-o --out FOLDER",
+  size as "--size"
 }
 
 spec fn is_asked_for(setup: Setup, options: Options) -> Bool {
@@ -46,6 +56,20 @@ spec fn is_asked_for(setup: Setup, options: Options) -> Bool {
     and setup.chimney == (options.chimney else :school)
     and setup.difficulty == (options.difficulty else :medium)
     and setup.seed == (options.seed else 1)
+    and setup.length == options.length
+}
+
+// Refuses a length that the flock could only keep to by breaking the entry limit.
+fn check_length(setup: Setup) {
+  (birds, level) = (setup.flock_size, setup.difficulty)
+  needed = timetable.shortest(birds, level)
+  if setup.length is some(length) and length.seconds < needed {
+    why: LogLine = "only {level.entry_limit} may go in each second"
+    fail cli.invalid(
+      "roost",
+      "--length must be at least {clock(needed)} for {birds} birds at {level.name}, since {why}",
+    )
+  }
 }
 
 fn run(options: Options) {
@@ -70,8 +94,10 @@ fn run(options: Options) {
     chimney: options.chimney else :school,
     difficulty: options.difficulty else :medium,
     seed: options.seed else 1,
+    length: options.length,
   }
 
+  check_length(setup)
   if options.out is some(folder) {
     // This leaves out the count, since volunteers may be watching.
     frames = clip_folder.save(folder.path(), setup, options.size else :small)
@@ -91,7 +117,9 @@ fn main() -> u8 {
   }
 
   options = cli.read<Options>("roost") catch e { return cli.report(e) }
-  run(options) catch e { return io.report(1, "roost: {e}") }
+  run(options) catch e {
+    return if e is cli.Error(refusal) { cli.report(refusal) } else { io.report(1, "roost: {e}") }
+  }
 
   0
 }
