@@ -115,6 +115,11 @@ pub fn play<E>(setup: Setup, watch: fn(Flight) fails E) -> Flight {
 
   claim if succeeds { (result.roost.frame + 1) % frames_per_second == 0 }
 
+  // This rests on the check below. That the check always passes is only tested.
+  claim if succeeds and setup.length is some(length) {
+    result.roost.frame + 1 == 25 * length.seconds
+  }
+
   // The clip goes on for at least a second after the last dive.
   claim if succeeds {
     every route in result.routes { route.at_rim + frames_per_second <= result.roost.frame }

@@ -59,8 +59,17 @@ spec fn is_asked_for(setup: Setup, options: Options) -> Bool {
     and setup.length == options.length
 }
 
+// No bird reaches the rim in a clip's first six seconds, and none goes in during its last.
+spec fn has_time(setup: Setup) -> Bool {
+  if setup.length is some(length) {
+    setup.flock_size <= setup.difficulty.entry_limit * (length.seconds - 7)
+  }
+}
+
 // Refuses a length that the flock could only keep to by breaking the entry limit.
 fn check_length(setup: Setup) {
+  claim succeeds == has_time(setup)
+
   (birds, level) = (setup.flock_size, setup.difficulty)
   needed = timetable.shortest(birds, level)
   if setup.length is some(length) and length.seconds < needed {
@@ -78,6 +87,10 @@ fn run(options: Options) {
   claim before camera.Camera.new(filmed, size) {
     is_asked_for(filmed, options) and size == (options.size else :small)
   }
+
+  // Nothing is flown or saved for a length that's too short for the flock.
+  claim before flight.play(flown, _) { has_time(flown) }
+  claim before clip_folder.save(_, saved, _) { has_time(saved) }
 
   // Scoring flies and saves nothing.
   claim if options.counts is not none { flight.play never called and clip_folder.save never called }

@@ -9,10 +9,10 @@ import ./timing { frames_per_second }
 pub const gathering_seconds = 5
 
 // One bird's move, to begin `wait` ticks after the move before it. In a flight, a tick is a frame.
-pub data Cue { wait: Int, move: Move }
+pub data Cue { wait: Size, move: Move }
 
 // Whether the script has this many such moves for each 100 birds, or less than one move more.
-spec fn has_rate(cues: [Cue], move: Move, per_hundred: Int, birds: Int) -> Bool {
+pub spec fn has_rate(cues: [Cue], move: Move, per_hundred: Int, birds: Int) -> Bool {
   0 <= 100 * cues.count(cue => cue.move == move) - per_hundred * birds < 100
 }
 

@@ -4,7 +4,7 @@ import random { Rng }
 import ./difficulty { Difficulty }
 import ./length { Length }
 import ./roost { FlockSize, Move }
-import ./script { Cue, gathering_seconds }
+import ./script { Cue, gathering_seconds, has_rate }
 import ./timing { approach_frames, frames_per_second, recovery_frames }
 
 const first_start = gathering_seconds * frames_per_second
@@ -22,6 +22,8 @@ data Start { frame: Int, move: Move }
 // Returns the seconds that a flock needs, if it goes in at the entry limit as soon as it has
 // gathered. The last of them is empty sky.
 pub fn shortest(flock_size: FlockSize, difficulty: Difficulty) -> Int {
+  claim result == flock_size.ceil_div(difficulty.entry_limit) + 7
+
   (earliest_entry(flock_size - 1, difficulty) + approach_frames) / frames_per_second + 2
 }
 
@@ -42,17 +44,46 @@ pub fn write(
 ) -> List<Cue> {
   require length.seconds >= shortest(flock_size, difficulty)
 
+  // The birds make the same moves as in a clip of any other length.
+  claim result.count(cue => cue.move is :entry) == flock_size
+  claim has_rate(result, :false_dive, difficulty.false_dives, flock_size)
+  claim has_rate(result, :pass_behind, difficulty.passes, flock_size)
+
   // The script ends a little early, since its last entry may have to wait for a feint to be over.
   cues = script.write(flock_size, difficulty, edit rng, ticks_per_second)
   wanted = scaled(cues, last_start(length) - feint_frames)
   feints = wanted.filter(start => start.move is not :entry)
   entries = wanted.filter(start => start.move is :entry)
-  starts = allowed(feints + entries, flock_size, difficulty, length)
+  prove entries.size == flock_size
+  prove feints.size
+    == wanted.count(start => start.move == :false_dive)
+      + wanted.count(start => start.move == :pass_behind)
+  prove feints.size
+    == cues.count(cue => cue.move == :false_dive) + cues.count(cue => cue.move == :pass_behind)
+  turns = feints + entries
+  prove every move: Move {
+    turns.count(start => start.move == move) == wanted.count(start => start.move == move)
+  } by {
+    cases move
+  }
+
+  starts = allowed(turns, flock_size, difficulty, length)
+  prove every move: Move {
+    starts.count(start => start.move == move) == turns.count(start => start.move == move)
+  }
+
   in_order(starts)
 }
 
 // Spreads a script evenly, from the end of the gathering to the frame `end`.
 fn scaled(cues: [Cue], end: Int) -> List<Start> {
+  proved require end >= first_start
+  claim every move: Move {
+    result.count(start => start.move == move) == cues.count(cue => cue.move == move)
+  }
+
+  claim every start in result { start.frame >= first_start }
+
   span = cues[1..].sum(cue => cue.wait)
   var starts = List<Start>(), ticks = 0
   for index, cue in cues {
@@ -61,6 +92,11 @@ fn scaled(cues: [Cue], end: Int) -> List<Start> {
   }
 
   starts
+}
+
+// Whether there are no more feints than a script for this flock has.
+spec fn are_few(feints: Int, flock_size: Int, difficulty: Difficulty) -> Bool {
+  0 <= 100 * feints < (difficulty.false_dives + difficulty.passes) * flock_size + 200
 }
 
 // Returns each move as near as it can be to when it's wanted. `turns` has the feints and then the
@@ -72,12 +108,47 @@ fn allowed(
   difficulty: Difficulty,
   length: Length,
 ) -> List<Start> {
+  proved require length.seconds >= shortest(flock_size, difficulty)
+  proved require are_few(turns.size - flock_size, flock_size, difficulty)
+  proved require every wanted in turns { wanted.frame >= first_start }
+  claim result.size == turns.size and every turn, start in result { start.move == turns[turn].move }
+  claim every move: Move {
+    result.count(start => start.move == move) == turns.count(start => start.move == move)
+  }
+
+  // No move cuts into the five seconds of gathering, or reaches the rim in the final second.
+  claim every start in result {
+    5 * 25 <= start.frame and start.frame + approach_frames < 25 * (length.seconds - 1)
+  }
+
+  // A bird is back from a feint before its next turn.
+  claim every turn in flock_size..result.size {
+    result[turn].frame >= result[turn - flock_size].frame + approach_frames + recovery_frames
+  }
+
+  // An entry is at least a second after the one that's an entry limit before it.
+  claim every turn in result.size - flock_size + difficulty.entry_limit..result.size {
+    result[turn].frame >= result[turn - difficulty.entry_limit].frame + 25
+  }
+
   feints = turns.size - flock_size
   limit = difficulty.entry_limit
-  latest = deadlines(feints, flock_size, difficulty, length)
   var starts = List<Start>()
   for turn, wanted in turns {
-    var frame = min(wanted.frame, latest[turn])
+    invariant starts.size == turn
+    invariant every move: Move {
+      starts.count(start => start.move == move) == turns[..turn].count(start => start.move == move)
+    }
+
+    invariant every at in feints + limit..turn { starts[at].frame >= starts[at - limit].frame + 25 }
+    invariant every at, start in starts {
+      first_start <= start.frame <= deadline(turns.size - 1 - at, flock_size, difficulty, length)
+        and start.frame <= last_start(length)
+    }
+
+    later = turns.size - 1 - turn
+    proof deadlines_can_be_met(later, feints, flock_size, difficulty, length)
+    var frame = min(wanted.frame, deadline(later, flock_size, difficulty, length))
 
     // If every bird makes a feint, no entry can open the clip, so a feint does.
     if turn == 0 and feints >= flock_size { frame = first_start }
@@ -95,41 +166,53 @@ fn allowed(
   starts
 }
 
-// Returns a frame for each turn that still leaves time for all that has to follow it.
-fn deadlines(
-  feints: Int,
-  flock_size: FlockSize,
-  difficulty: Difficulty,
-  length: Length,
-) -> List<Int> {
-  var latest = List.filled(feints + flock_size, 0)
-  for turn in reverse 0..latest.size {
-    latest[turn] = if turn >= feints {
-      latest_entry(turn - feints, flock_size, difficulty, length)
-    } else {
-      latest[turn + flock_size] - feint_frames
-    }
-  }
-
-  latest
+// Returns a frame for a turn that still leaves time for the `later` turns after it. By these
+// deadlines, the last birds go in evenly at the entry limit, and several set off together only if
+// there's no time for that.
+fn deadline(later: Size, flock_size: FlockSize, difficulty: Difficulty, length: Length) -> Int {
+  (own_turns, later_birds) = (later / flock_size, later % flock_size)
+  evenly = last_start(length) - later_birds * frames_per_second / difficulty.entry_limit
+  entry = max(evenly, earliest_entry(flock_size - 1 - later_birds, difficulty))
+  entry - own_turns * feint_frames
 }
 
-// The last birds go in evenly, at the entry limit. Only if there's no time for that do several set
-// off together.
-fn latest_entry(
-  earlier: Int,
+// Every deadline is within the clip, and none is too soon after one that it has to wait for.
+proof fn deadlines_can_be_met(
+  later: Size,
+  feints: Size,
   flock_size: FlockSize,
   difficulty: Difficulty,
   length: Length,
-) -> Int {
-  later = flock_size - 1 - earlier
-  evenly = last_start(length) - later * frames_per_second / difficulty.entry_limit
-  max(evenly, earliest_entry(earlier, difficulty))
+) {
+  require length.seconds >= shortest(flock_size, difficulty)
+  require are_few(feints, flock_size, difficulty) and later < feints + flock_size
+
+  spec due = deadline(later, flock_size, difficulty, length)
+  spec limit = difficulty.entry_limit
+  claim first_start <= due <= last_start(length) by { cases difficulty }
+  claim if later < feints {
+    deadline(later + flock_size, flock_size, difficulty, length) + feint_frames <= due
+  }
+
+  claim if later + limit < flock_size {
+    deadline(later + limit, flock_size, difficulty, length) + frames_per_second <= due
+  } by {
+    cases difficulty
+  }
 }
 
 fn in_order(starts: [Start]) -> List<Cue> {
+  claim every move: Move {
+    result.count(cue => cue.move == move) == starts.count(start => start.move == move)
+  }
+
   var cues = List<Cue>(), previous = 0
-  for start in starts.sorted_by(each => each.frame) {
+  sorted = starts.sorted_by(each => each.frame)
+  for index, start in sorted {
+    invariant every move: Move {
+      cues.count(cue => cue.move == move) == sorted[..index].count(each => each.move == move)
+    }
+
     cues.push(Cue { wait: start.frame - previous, move: start.move })
     previous = start.frame
   }
