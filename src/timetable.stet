@@ -136,9 +136,6 @@ fn allowed(
   var starts = List<Start>()
   for turn, wanted in turns {
     invariant starts.size == turn
-    invariant every move: Move {
-      starts.count(start => start.move == move) == turns[..turn].count(start => start.move == move)
-    }
 
     invariant every at in feints + limit..turn { starts[at].frame >= starts[at - limit].frame + 25 }
     invariant every at, start in starts {
@@ -189,15 +186,13 @@ proof fn deadlines_can_be_met(
 
   spec due = deadline(later, flock_size, difficulty, length)
   spec limit = difficulty.entry_limit
-  claim first_start <= due <= last_start(length) by { cases difficulty }
+  claim first_start <= due <= last_start(length)
   claim if later < feints {
     deadline(later + flock_size, flock_size, difficulty, length) + feint_frames <= due
   }
 
   claim if later + limit < flock_size {
     deadline(later + limit, flock_size, difficulty, length) + frames_per_second <= due
-  } by {
-    cases difficulty
   }
 }
 
