@@ -51,28 +51,8 @@ pub fn write(
 
   // The script ends a little early, since its last entry may have to wait for a feint to be over.
   cues = script.write(flock_size, difficulty, edit rng, ticks_per_second)
-  wanted = scaled(cues, last_start(length) - feint_frames)
-  feints = wanted.filter(start => start.move is not :entry)
-  entries = wanted.filter(start => start.move is :entry)
-  prove entries.size == flock_size
-  prove feints.size
-    == wanted.count(start => start.move == :false_dive)
-      + wanted.count(start => start.move == :pass_behind)
-  prove feints.size
-    == cues.count(cue => cue.move == :false_dive) + cues.count(cue => cue.move == :pass_behind)
-  turns = feints + entries
-  prove every move: Move {
-    turns.count(start => start.move == move) == wanted.count(start => start.move == move)
-  } by {
-    cases move
-  }
-
-  starts = allowed(turns, flock_size, difficulty, length)
-  prove every move: Move {
-    starts.count(start => start.move == move) == turns.count(start => start.move == move)
-  }
-
-  in_order(starts)
+  turns = feints_first(scaled(cues, last_start(length) - feint_frames))
+  in_order(allowed(turns, flock_size, difficulty, length))
 }
 
 // Spreads a script evenly, from the end of the gathering to the frame `end`.
@@ -94,6 +74,25 @@ fn scaled(cues: [Cue], end: Int) -> List<Start> {
   starts
 }
 
+spec fn ends_with_entries(starts: [Start], entries: Int) -> Bool {
+  every at, start in starts { (start.move is :entry) == (at >= starts.size - entries) }
+}
+
+fn feints_first(starts: [Start]) -> List<Start> {
+  claim ends_with_entries(result, starts.count(start => start.move == :entry))
+  claim every start in result { starts.has(start) }
+  claim every move: Move {
+    result.count(start => start.move == move) == starts.count(start => start.move == move)
+  }
+
+  claim result.size
+    == starts.count(start => start.move == :entry)
+      + starts.count(start => start.move == :false_dive)
+      + starts.count(start => start.move == :pass_behind)
+
+  starts.filter(start => start.move is not :entry) + starts.filter(start => start.move is :entry)
+}
+
 // Whether there are no more feints than a script for this flock has.
 spec fn are_few(feints: Int, flock_size: Int, difficulty: Difficulty) -> Bool {
   0 <= 100 * feints < (difficulty.false_dives + difficulty.passes) * flock_size + 200
@@ -109,9 +108,10 @@ fn allowed(
   length: Length,
 ) -> List<Start> {
   proved require length.seconds >= shortest(flock_size, difficulty)
+  proved require ends_with_entries(turns, flock_size)
   proved require are_few(turns.size - flock_size, flock_size, difficulty)
   proved require every wanted in turns { wanted.frame >= first_start }
-  claim result.size == turns.size and every turn, start in result { start.move == turns[turn].move }
+  claim result.size == turns.size and ends_with_entries(result, flock_size)
   claim every move: Move {
     result.count(start => start.move == move) == turns.count(start => start.move == move)
   }
@@ -136,7 +136,6 @@ fn allowed(
   var starts = List<Start>()
   for turn, wanted in turns {
     invariant starts.size == turn
-
     invariant every at in feints + limit..turn { starts[at].frame >= starts[at - limit].frame + 25 }
     invariant every at, start in starts {
       first_start <= start.frame <= deadline(turns.size - 1 - at, flock_size, difficulty, length)
