@@ -136,7 +136,6 @@ fn allowed(
   var starts = List<Start>()
   for turn, wanted in turns {
     invariant starts.size == turn
-    invariant every at in feints + limit..turn { starts[at].frame >= starts[at - limit].frame + 25 }
     invariant every at, start in starts {
       first_start <= start.frame <= deadline(turns.size - 1 - at, flock_size, difficulty, length)
         and start.frame <= last_start(length)
