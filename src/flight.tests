@@ -83,6 +83,25 @@ test "the most birds that fit in a length all go in, and no dive is held up" {
   }
 }
 
+test "the birds of a full clip don't go in by volleys" {
+  set_time_limit(120s)
+  (difficulty, flock_size) = each((Difficulty.expert, 1325), (:hard, 795))
+  setup = Setup {
+    flock_size,
+    chimney: :school,
+    difficulty,
+    seed: 1,
+    length: Length { seconds: 60 },
+  }
+
+  var by_frame = Map<Int, Int>()
+  for route in play(setup, _ => {}).routes {
+    if route.move is :entry { by_frame.increment(route.at_rim) }
+  }
+
+  expect by_frame.values().filter(birds => birds > 2) == []
+}
+
 test "the script is flown in order, and no dive comes early" (small: SmallSetup) {
   set_time_limit(120s)
   SmallSetup { flock_size, chimney, difficulty, seed } = small
