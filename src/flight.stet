@@ -120,6 +120,11 @@ pub fn play<E>(setup: Setup, watch: fn(Flight) fails E) -> Flight {
     result.roost.frame + 1 == 25 * length.seconds
   }
 
+  // With a length, no more than two birds go in during any frame.
+  claim if succeeds and setup.length is not none {
+    every frame: Int { result.roost.birds.count(bird => bird == :inside(frame)) <= 2 }
+  }
+
   // The clip goes on for at least a second after the last dive.
   claim if succeeds {
     every route in result.routes { route.at_rim + frames_per_second <= result.roost.frame }

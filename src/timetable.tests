@@ -44,6 +44,7 @@ fn expect_playable(flock_size: FlockSize, difficulty: Difficulty, seconds: Int, 
 
   limit = difficulty.entry_limit
   for index in limit..at_rim.size { expect at_rim[index] - at_rim[index - limit] >= 25 }
+  for index in 2..at_rim.size { expect at_rim[index] > at_rim[index - 2] }  // At most two a frame.
   expect at_rim.size == flock_size and seconds - 5 <= at_rim[flock_size - 1] / 25 < seconds - 1
 }
 
