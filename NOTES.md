@@ -1,9 +1,7 @@
 # Notes
 
 ## Open questions
-- A `--length` is refused only if the flock can't go in by then within the entry limit. Close to that
-  length there's no time for lulls, and the birds go in steadily at the limit. Should a clip that's
-  too short for lulls be refused too? For now it's made.
+None.
 
 ## Rules that must always hold
 1. No bird is lost or made up: birds in the air plus birds inside always equal the flock size.
@@ -25,6 +23,7 @@
 12. A clip that's made with `--length` lasts exactly that long, and its whole flock goes in. A length
     that's too short for that under rule 3 is refused before anything is flown or saved.
 13. Without `--length`, every clip, sheet and score is byte for byte as it was before that option.
+14. With `--length`, at most two birds go in during any frame.
 
 ## Other rules
 - A chimney is one of three: `house`, `school` or `mill`.
@@ -33,6 +32,8 @@
 - Without `--length`, the last bird may fly alone for as long as its feints take.
 - With `--length`, a burst that's pressed past the entry limit runs on into the next lull. Near the end,
   feints come sooner or entries later, so that the birds that feint are back in time to go in.
+- A clip that's too short for lulls is still made. In a full one, each second's entries come within 15
+  frames, since the first six seconds and the last have none.
 - The shortest length for a flock doesn't depend on the seed or the chimney.
 - A bird counts in the first frame in which its body is below the rim. A false dive or a pass is
   listed in the second in which it reaches the rim.

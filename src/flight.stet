@@ -53,6 +53,7 @@ pub type Flight {
   rng: Rng,
 }
   claim @roost.flock_size == @setup.flock_size and @roost.difficulty == @setup.difficulty
+  claim if @setup.length is not none { @roost.frame_limit == timetable.frame_limit }
   claim @birds.size == @setup.flock_size
 
   // Each bird that the Roost has diving or inside was sent on a route that says the same.
@@ -122,7 +123,9 @@ pub fn play<E>(setup: Setup, watch: fn(Flight) fails E) -> Flight {
 
   // With a length, no more than two birds go in during any frame.
   claim if succeeds and setup.length is not none {
-    every frame: Int { result.roost.birds.count(bird => bird == :inside(frame)) <= 2 }
+    every frame: Int {
+      result.roost.birds.count(bird => bird == :inside(frame)) <= 2
+    }
   }
 
   // The clip goes on for at least a second after the last dive.
@@ -168,7 +171,8 @@ fn Flight.new(setup: Setup) -> Flight {
   }
 
   cues = in_order.reversed()
-  roost = Roost(setup.flock_size, setup.difficulty)
+  frame_limit: Size? = if setup.length is none { none } else { timetable.frame_limit }
+  roost = Roost(setup.flock_size, setup.difficulty, frame_limit)
   Flight { setup, roost, routes: [], birds, latest_route: Map(), cues, waited: 0, rng }
 }
 
@@ -228,8 +232,8 @@ fn Flight.fly_one_frame(edit self) {
   @roost.advance()
 }
 
-// Sends a bird on this move. Returns false if none is circling, or the entry limit has been
-// reached.
+// Sends a bird on this move. Returns false if none is circling, or the Roost has no room for
+// another entry.
 fn Flight.release(edit self, move: Move) -> Bool {
   id = @best_placed() else return false
   if not @roost.release(id, move) { return false }

@@ -524,6 +524,18 @@ test "a clip lasts for its --length, and is scored against its sheet" with scena
   })
 }
 
+test "the fullest short clip has the entry limit in each second, and has no room for one more bird"
+    with scenarios {
+  with_tool(() => {
+    run = run_command("--birds 325 --chimney house --difficulty expert --length 0:20")
+    expect table_rows(run.stdout).map(row => row[0])
+      == List.filled(6, 0) + List.filled(13, 25) + [0]
+
+    refused = run_command("--birds 326 --difficulty expert --length 0:20")
+    expect refused.exit_code == 2 and refused.stdout == "" and refused.stderr.contains("0:21")
+  })
+}
+
 test "a length that can't be used is refused with the reason, and nothing is made" with scenarios {
   range = "must be m:ss or mm:ss, from 0:20 to 99:59"
   (arguments, reason) = each<(Str, Str)>(

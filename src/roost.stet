@@ -17,6 +17,10 @@ pub spec fn enters_in_second(bird: Activity, start: Int) -> Bool {
   bird is :entering(frame) | :inside(frame) and start <= frame < start + frames_per_second
 }
 
+fn Activity.enters_at(self, frame: Int) -> Bool {
+  self is :entering(at) | :inside(at) and at == frame
+}
+
 // Returns what the bird is doing once the clip has reached this frame.
 fn Activity.at_frame(self, frame: Int) -> Activity {
   match self {
@@ -29,6 +33,7 @@ fn Activity.at_frame(self, frame: Int) -> Activity {
 pub type Roost {
   pub readonly flock_size: FlockSize,
   pub readonly difficulty: Difficulty,
+  pub readonly frame_limit: Size?,  // The most birds that may go in during one frame.
   pub readonly frame: Int,
   pub readonly birds: List<Activity>,
 }
@@ -49,10 +54,15 @@ pub type Roost {
     @birds.count(bird => enters_in_second(bird, start)) <= @difficulty.entry_limit
   }
 
+  claim if @frame_limit is some(limit) {
+    every frame: Int { @birds.count(bird => bird.enters_at(frame)) <= limit }
+  }
+
   // A bird gets inside only from a real entry, and then it stays there.
   claim every method {
     @flock_size == old @flock_size
       and @difficulty == old @difficulty
+      and @frame_limit == old @frame_limit
       and every id, was in old @birds {
         match was {
           :circling | :feinting(_) => @birds[id] is not :inside(_)
@@ -62,11 +72,17 @@ pub type Roost {
       }
   }
 
-pub fn Roost.new(flock_size: FlockSize, difficulty: Difficulty) -> Roost {
+pub fn Roost.new(
+  flock_size: FlockSize,
+  difficulty: Difficulty,
+  frame_limit: Size? = none,
+) -> Roost {
   claim result.flock_size == flock_size and result.difficulty == difficulty
+  claim result.frame_limit == frame_limit
   claim result.birds.all(bird => bird is :circling)
 
-  Roost { flock_size, difficulty, frame: 0, birds: List.filled(flock_size, Activity.circling) }
+  birds = List.filled(flock_size, Activity.circling)
+  Roost { flock_size, difficulty, frame_limit, frame: 0, birds }
 }
 
 pub fn Roost.inside(self) -> Size { @birds.count(bird => bird is :inside(_)) }
@@ -79,13 +95,18 @@ pub fn Roost.in_air(self) -> Size {
 
 // Returns whether one more bird may set off now to go in.
 fn Roost.has_room(self) -> Bool {
-  too_old = @frame + approach_frames - frames_per_second
+  arrival = @frame + approach_frames
+  if @frame_limit is some(limit) and @birds.count(bird => bird.enters_at(arrival)) >= limit {
+    return false
+  }
+
+  too_old = arrival - frames_per_second
   recent = @birds.count(bird => bird is :entering(frame) | :inside(frame) and frame > too_old)
   recent < @difficulty.entry_limit
 }
 
 // Sends a circling bird toward the chimney. Returns false, and changes nothing, for an entry that
-// would go over the difficulty's limit.
+// would go over the limit for a second or for a frame.
 pub fn Roost.release(edit self, id: Size, move: Move) -> Bool {
   require id < @birds.size and @birds[id] is :circling
   claim result == (move is not :entry or (old self).has_room())

@@ -9,6 +9,9 @@ import ./timing { approach_frames, frames_per_second, recovery_frames }
 
 const first_start = gathering_seconds * frames_per_second
 
+// The most birds that go in during one frame. More are drawn as one bar that nobody could count.
+pub const frame_limit = 2
+
 // A feint keeps a bird out of the funnel for this long.
 const feint_frames = approach_frames + recovery_frames
 
@@ -29,7 +32,8 @@ pub fn shortest(flock_size: FlockSize, difficulty: Difficulty) -> Int {
 
 // The first frame in which a bird could set off to go in, after this many others.
 fn earliest_entry(earlier: Int, difficulty: Difficulty) -> Int {
-  first_start + earlier / difficulty.entry_limit * frames_per_second
+  (seconds, in_same_second) = (earlier / difficulty.entry_limit, earlier % difficulty.entry_limit)
+  first_start + seconds * frames_per_second + in_same_second / frame_limit
 }
 
 // The last frame in which a bird can set off to go in, and leave the final second empty.
@@ -131,6 +135,11 @@ fn allowed(
     result[turn].frame >= result[turn - difficulty.entry_limit].frame + 25
   }
 
+  // No three entries share a frame.
+  claim every turn in result.size - flock_size + 2..result.size {
+    result[turn].frame > result[turn - 2].frame
+  }
+
   feints = turns.size - flock_size
   limit = difficulty.entry_limit
   var starts = List<Start>()
@@ -155,6 +164,8 @@ fn allowed(
       frame = max(frame, starts[turn - limit].frame + frames_per_second)
     }
 
+    if turn >= feints + frame_limit { frame = max(frame, starts[turn - frame_limit].frame + 1) }
+
     starts.push(Start { frame, move: wanted.move })
   }
 
@@ -162,7 +173,7 @@ fn allowed(
 }
 
 // Returns a frame for a turn that still leaves time for the `later` turns after it. By these
-// deadlines, the last birds go in evenly at the entry limit, and several set off together only if
+// deadlines, the last birds go in evenly at the entry limit, and two set off together only if
 // there's no time for that.
 fn deadline(later: Size, flock_size: FlockSize, difficulty: Difficulty, length: Length) -> Int {
   (own_turns, later_birds) = (later / flock_size, later % flock_size)
@@ -191,6 +202,10 @@ proof fn deadlines_can_be_met(
 
   claim if later + limit < flock_size {
     deadline(later + limit, flock_size, difficulty, length) + frames_per_second <= due
+  }
+
+  claim if later + frame_limit < flock_size {
+    deadline(later + frame_limit, flock_size, difficulty, length) < due
   }
 }
 
