@@ -573,3 +573,19 @@ test "the most birds that fit in a length are accepted, and the help gives the r
     expect help.contains("--length M:SS") and help.contains("0:20 to 99:59")
   })
 }
+
+test "a slip in the length is refused with both sizes, and doesn't fill the disk" with scenarios {
+  with_tool(() => {
+    main_host().edit_disk(disk => { disk.free_bytes = 199_000_000 })
+    expect run_command("--birds 3 --length 60:00 --out clip") == CommandResult {
+      exit_code: 1,
+      stderr: "roost: 60:00 of frames need about 62.3 GB, but only 0.1 GB is free on the disk\n",
+    }
+
+    expect io.list_names("clip").is_empty()
+    expect run_command("--birds 3 --length 0:20 --size tiny --out clip") == CommandResult {
+      stdout: "Saved 500 frames, to play at 25 a second, and the answers.\n",
+      stderr: "Saving 0:20 of frames, about 0.1 GB.\n",
+    }
+  })
+}
