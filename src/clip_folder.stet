@@ -2,6 +2,7 @@
 import cores
 import file_details
 import io
+import system { Disk }
 import ./camera { Camera, Shot }
 import ./flight { Flight, Setup }
 import ./picture { Resolution }
@@ -26,6 +27,14 @@ pub fn save(path: Path, setup: Setup, resolution: Resolution) -> Int {
   // The check is of the folder that the frames were saved in.
   claim before check_frames(_, checked, _) {
     last save_frames(filled, _, _) returned _ and identical(filled, checked)
+  }
+
+  // With a length, nothing is flown or saved if the disk says that it has no room for the pixels.
+  claim before save_frames(_, flown, size) {
+    if flown.length is some(length) {
+      last Disk.free_space(_) returned answer
+        and if answer is :ok(free) { 25 * length.seconds * 3 * size.width * size.height <= free }
+    }
   }
 
   // Both folders are held open, since another clip could take their names during a long run.
