@@ -24,6 +24,8 @@ None.
     that's too short for that under rule 3 is refused before anything is flown or saved.
 13. Without `--length`, every clip, sheet and score is byte for byte as it was before that option.
 14. With `--length`, at most two birds go in during any frame.
+15. With `--length`, frames that need more than the disk's free space are refused before anything is
+    flown or saved.
 
 ## Other rules
 - A chimney is one of three: `house`, `school` or `mill`.
@@ -54,6 +56,9 @@ None.
 - Part of the funnel is outside the picture, and more of a large one. Those birds are still in the air.
 - `--size` changes nothing but the pixels.
 - Saving a clip doesn't print its count, in case volunteers are watching.
+- The free space is looked at once, after the folder is found to be empty. A refusal gives it rounded
+  down to a tenth of a GB, and leaves the folder there, empty, even if it was new. Only the frames' bytes
+  are counted, so a clip that barely fits can still fill the disk.
 - A run that fails or is stopped leaves the frames that it had saved. The folder has to be emptied
   before it's used again.
 - A run follows its folder if that's renamed. If a frame that it saved is moved or removed, it exits

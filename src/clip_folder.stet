@@ -5,12 +5,31 @@ import io
 import system { Disk }
 import ./camera { Camera, Shot }
 import ./flight { Flight, Setup }
+import ./length { Length }
 import ./picture { Resolution }
 import ./poster
 import ./sheet
 
 // This many frames are drawn and saved side by side.
 const batch_size = 32
+
+// Sizes are shown in tenths of a gigabyte, which have this many bytes.
+const tenth_bytes = 100_000_000
+
+// A clip whose frames need more bytes than its disk has free.
+pub data NoRoom { length: Length, needed: Int, free: Int }
+
+// The free space is rounded down, so that it never seems to be enough.
+pub NoRoom is Shown {
+  fn text(self) -> LogLine {
+    (needed, free) = (gigabytes(@needed.ceil_div(tenth_bytes)), gigabytes(@free / tenth_bytes))
+    system.unquoted_line(
+      "{@length} of frames need about {needed}, but only {free} is free on the disk"
+    )
+  }
+}
+
+fn gigabytes(tenths: Int) -> Text { "{tenths / 10}.{tenths % 10} GB" }
 
 // Saves a clip in a folder that's new or empty, and returns how many frames it has. Frames left
 // from another clip would be played as part of this one, and make its answers wrong.
@@ -41,6 +60,8 @@ pub fn save(path: Path, setup: Setup, resolution: Resolution) -> Int {
   folder = io.Folder.open_or_create(path)
   if not folder.list_names().is_empty() { fail io.error(path, :not_empty) }
 
+  if setup.length is some(length) { announce_or_refuse(folder, length, resolution) }
+
   // If two runs both found the folder empty, only one of them gets past this line.
   file_details.make_folder("{path}/frames", 0o777)
   frames = folder.subfolder("frames")
@@ -50,6 +71,17 @@ pub fn save(path: Path, setup: Setup, resolution: Resolution) -> Int {
   check_frames(folder, frames, count)
   save_answers(folder, played)
   count
+}
+
+// Says how large the frames will be, or fails if the folder's disk has no room for them. A disk
+// that can't tell is taken to have room.
+fn announce_or_refuse(folder: io.Folder, length: Length, resolution: Resolution) {
+  needed = length.frames() * resolution.ppm_size()
+  if Disk.free_space(folder.handle) is :ok(free) and needed > free {
+    fail NoRoom { length, needed, free }
+  }
+
+  io.print_error("Saving {length} of frames, about {gigabytes(needed.ceil_div(tenth_bytes))}.")
 }
 
 fn save_frames(folder: io.Folder, setup: Setup, resolution: Resolution) -> Flight {

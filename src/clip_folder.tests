@@ -18,6 +18,15 @@ test "the check names a missing frame, whichever one it is"
   }
 }
 
+test "a clip is saved if the free space can't be learned"
+    with Fs, Disk, FileInfo, FileControl = FakeDisk.new() {
+  Disk.free_space.answer_next(:failed(each(system.FsError.unsupported, :other)))
+  length = Length { seconds: 20 }
+  setup = Setup { flock_size: 1, chimney: :school, difficulty: :easy, seed: 1, length }
+  expect save("clip", setup, :tiny) == 500 and io.exists("clip/answers.txt")
+  expect Disk.free_space.calls.size == 1
+}
+
 // The check's claim relies on these names. The longest clips have over 100,000 frames.
 expect [0, 9_999, 10_000, 199_999].map(frame_name)
   == ["000000.ppm", "009999.ppm", "010000.ppm", "199999.ppm"]

@@ -512,6 +512,7 @@ test "a clip lasts for its --length, and is scored against its sheet" with scena
   with_tool(() => {
     expect run_command("{arguments} --size tiny --out clip") == CommandResult {
       stdout: "Saved {25 * seconds} frames, to play at 25 a second, and the answers.\n",
+      stderr: "Saving {end} of frames, about 0.1 GB.\n",
     }
 
     expect is_whole_clip()

@@ -74,9 +74,14 @@ pub fn Picture.paint(edit self, x: Int, y: Int, color: Color, opacity: F32) {
   }
 }
 
+fn Resolution.ppm_header(self) -> Text { "P6\n{@width} {@height}\n255\n" }
+
+// The bytes in the PPM file of any picture at this resolution.
+pub fn Resolution.ppm_size(self) -> Int { @ppm_header().size + 3 * @width * @height }
+
 // Returns the picture as a binary PPM file.
 pub fn Picture.ppm(self) -> List<u8> {
-  var file = concat(["P6\n{@resolution.width} {@resolution.height}\n255\n"])
+  var file = concat([@resolution.ppm_header()])
   file.reserve(3 * @pixels.size)
   for pixel in @pixels { file.extend(pixel) }
   file
@@ -89,7 +94,7 @@ test "a PPM file has its header, and then each pixel from the top left" {
   picture.paint(159, 89, [10, 20, 30], 0.5)
   pixels = picture.ppm()
   body = pixels.strip_prefix("P6\n160 90\n255\n") else panic("the header is wrong")
-  expect body.size == 160 * 90 * 3
+  expect body.size == 160 * 90 * 3 and pixels.size == Resolution.tiny.ppm_size()
   expect body.first_items(6) == [255, 255, 255, 10, 20, 30]
   expect body.last_items(6) == [0, 0, 0, 5, 10, 15]
 }
