@@ -374,6 +374,27 @@ test "a run that loses an early, a middle or its last frame names it, and saves 
   })
 }
 
+test "a run whose frames are emptied and overwritten names the earliest, and saves no answers"
+    with scenarios {
+  with_tool(() => {
+    expect run_command(other_clip).exit_code == 0
+    (run, _) = sim.pause_at_file_operation(
+      1000,
+      1m,
+      () => run_command(tiny_clip),
+      _ => {
+        io.open_to_write("clip/frames/000050.ppm").resize(0)
+        for name in io.list_names("other/frames").first_items(10) {
+          io.open_to_write("clip/frames/{name}").write_at(0, io.read("other/frames/{name}"))
+        }
+      },
+    )
+
+    expect run.exit_code == 1 and run.stderr.contains("clip/frames/000000.ppm")
+    expect io.list_names("clip") == ["frames"]
+  })
+}
+
 const score = "--counts counts.csv --answers answers.txt"
 
 test "counts are scored against a sheet without its frames, and no file is changed" with scenarios {
