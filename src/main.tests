@@ -1,7 +1,9 @@
 // These tests run the real main on a simulated machine.
 import codec
+import file_details
 import sha256
 import sim
+import tasks
 import server/scenarios {
   CommandResult, main_host, power_loss, read_file, read_file_bytes, run_command, start_command,
   write_file,
@@ -391,6 +393,85 @@ test "a run whose frames are emptied and overwritten names the earliest, and sav
     )
 
     expect run.exit_code == 1 and run.stderr.contains("clip/frames/000000.ppm")
+    expect io.list_names("clip") == ["frames"]
+  })
+}
+
+// What another program might do to one frame.
+type Damage = remove | empty | cut_short | add_to | overwrite | replace | link | make_folder
+
+fn Damage.apply(self, frame: Int) {
+  path: Path = "clip/frames/{frame.zero_pad(6)}.ppm"
+  black = concat(["P6\n160 90\n255\n", List.filled(160 * 90 * 3, u8(0))])
+  match self {
+    :remove => io.remove(path)
+    :empty => io.open_to_write(path).resize(0)
+    :cut_short => io.open_to_write(path).resize(black.size - 1)
+    :add_to => io.open_to_write(path).add("\n")
+    :overwrite => io.open_to_write(path).write_at(0, black)
+    :replace => io.save(path, black)
+    :link => {
+      io.rename(path, "moved.ppm")
+      file_details.make_symlink("../../moved.ppm", path)
+    }
+    :make_folder => {
+      io.remove(path)
+      io.make_folders(path)
+    }
+  }
+}
+
+// Damages frames that a run has saved so far, each given by how far it is from the newest.
+fn expect_damage_caught(operation: Int, damages: [(Damage, Int)]) {
+  (run, damaged) = sim.pause_at_file_operation(
+    operation,
+    1m,
+    () => run_command(tiny_clip),
+    _ => {
+      _ = tasks.sleep(1s)  // The disk's clock moves on.
+      saved = List.filled_by(325, frame => frame).filter(frame => frame_file(frame) is not none)
+      by_frame =
+        Map.of(damages, ((damage, age)) => (saved[saved.size - 1 - age % saved.size], damage))
+      for frame, damage in by_frame { damage.apply(frame) }
+      by_frame.keys().min() else panic("some frame is damaged")
+    },
+  )
+
+  earliest = damaged else panic("the run was paused")
+  expect run.exit_code == 1 and run.stdout == ""
+  expect run.stderr.starts_with("roost: \"clip/frames/{earliest.zero_pad(6)}.ppm\": ")
+  expect io.list_names("clip") == ["frames"]
+}
+
+test "whatever is done to whichever frames, the earliest is named and no answers are saved" (
+  operation: MidClip,
+  first: (Damage, u8),
+  others: List<(Damage, u8)>,
+) with scenarios {
+  set_time_limit(120s)
+  damages = ([first] + others).map(((damage, age)) => (damage, Int(age)))
+  with_tool(() => expect_damage_caught(operation, damages))
+}
+
+test "a frame that's changed as soon as it has its name is caught too" with scenarios {
+  set_time_limit(120s)
+  with_tool(() => expect_damage_caught(each(200..230), [(each(Damage.overwrite, :replace), 0)]))
+}
+
+test "no answers are saved beside the end of a longer clip" with scenarios {
+  with_tool(() => {
+    (run, _) = sim.pause_at_file_operation(
+      200,
+      1m,
+      () => run_command(tiny_clip),
+      _ => {
+        for frame in 300..350 {
+          write_file("clip/frames/{frame.zero_pad(6)}.ppm", "another's")
+        }
+      },
+    )
+
+    expect run.exit_code == 1 and run.stderr.starts_with("roost: \"clip/frames/000325.ppm\": ")
     expect io.list_names("clip") == ["frames"]
   })
 }
