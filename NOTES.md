@@ -12,7 +12,7 @@ None.
    goes down the chimney, and a bird that only seemed to go in comes back into view.
 5. The same options always give the same clip.
 6. An answer sheet is never left beside frames that are from another clip, or that have one missing,
-   whichever one it is.
+   emptied, overwritten or replaced, whichever one it is. README.md gives the limit of that check.
 7. A flock of more than 10,000 is refused before anything is flown or saved.
 8. A volunteer's stretches cover each second exactly once. Their true counts add up to the flock size,
    with no false dive or pass among them, and their errors add up to the total's error.
@@ -61,9 +61,10 @@ None.
   are counted, so a clip that barely fits can still fill the disk.
 - A run that fails or is stopped leaves the frames that it had saved. The folder has to be emptied
   before it's used again.
-- A run follows its folder if that's renamed. If a frame that it saved is moved or removed, it exits
-  with 1, names the frame and saves neither answers file. It looks for that once, just before it saves
-  the answers, and that's enough.
+- A run follows its folder if that's renamed. It looks for missing and changed frames once, just
+  before it saves the answers, and that's enough.
+- A frame counts as changed if its modification time is, even with the same pixels. So does a file
+  that's named as a frame past the clip's last. Other files in `frames` are passed over.
 - A clip option is refused beside `--counts` and `--answers` even if it's given its default value.
 - The sheet is read before the counts, so if both are bad, it's the sheet that's named.
 - A sheet's totals are its `--birds`, any `--length`, and its true count, length, busiest second, false

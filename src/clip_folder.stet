@@ -2,7 +2,7 @@
 import cores
 import file_details
 import io
-import system { Disk }
+import system { Disk, FileTime }
 import ./camera { Camera, Shot }
 import ./flight { Flight, Setup }
 import ./length { Length }
@@ -31,21 +31,41 @@ pub NoRoom is Shown {
 
 fn gigabytes(tenths: Int) -> Text { "{tenths / 10}.{tenths % 10} GB" }
 
+// What shows that a file has changed. Its inode is left out, since on some disks, such as a FAT
+// memory stick, that can change by itself.
+data Stamp { size: Int, modified: FileTime }
+
+fn Stamp.of(stat: io.Stat) -> Stamp { Stamp { size: stat.size, modified: stat.modified } }
+
+// A flight, and the stamp that each of its frames was saved with.
+data Film { played: Flight, stamps: List<Stamp> }
+
+// A file that would be played as one of the clip's frames, and isn't what was saved.
+pub data WrongFrame { path: Text }
+
+pub WrongFrame is Shown {
+  fn text(self) -> LogLine {
+    "{@path}: it isn't a frame that this run saved, or it has changed"
+  }
+}
+
 // Saves a clip in a folder that's new or empty, and returns how many frames it has. Frames left
 // from another clip would be played as part of this one, and make its answers wrong.
 pub fn save(path: Path, setup: Setup, resolution: Resolution) -> Int {
   // The answers are saved only when all the frames are, and they're the answers for those frames.
   claim before save_answers(_, played) {
-    last save_frames returned filmed and identical(filmed, played)
+    last save_frames returned filmed and identical(filmed.played, played)
   }
 
   claim before save_answers(_, played) {
-    last check_frames(_, _, count) returned _ and count == played.roost.frame + 1
+    last check_frames(_, _, stamps) returned _ and stamps.size == played.roost.frame + 1
   }
 
-  // The check is of the folder that the frames were saved in.
-  claim before check_frames(_, checked, _) {
-    last save_frames(filled, _, _) returned _ and identical(filled, checked)
+  // The check is of the folder that the frames were saved in, and against what was saved there.
+  claim before check_frames(_, checked, stamps) {
+    last save_frames(filled, _, _) returned filmed
+      and identical(filled, checked)
+      and stamps == filmed.stamps
   }
 
   // With a length, nothing is flown or saved if the disk says that it has no room for the pixels.
@@ -66,11 +86,10 @@ pub fn save(path: Path, setup: Setup, resolution: Resolution) -> Int {
   file_details.make_folder("{path}/frames", 0o777)
   frames = folder.subfolder("frames")
 
-  played = save_frames(frames, setup, resolution)
-  count = played.roost.frame + 1
-  check_frames(folder, frames, count)
-  save_answers(folder, played)
-  count
+  film = save_frames(frames, setup, resolution)
+  check_frames(folder, frames, film.stamps)
+  save_answers(folder, film.played)
+  film.stamps.size
 }
 
 // Says how large the frames will be, or fails if the folder's disk has no room for them. A disk
@@ -84,8 +103,10 @@ fn announce_or_refuse(folder: io.Folder, length: Length, resolution: Resolution)
   io.print_error("Saving {length} of frames, about {gigabytes(needed.ceil_div(tenth_bytes))}.")
 }
 
-fn save_frames(folder: io.Folder, setup: Setup, resolution: Resolution) -> Flight {
-  claim if succeeds { result.is_over() }
+fn save_frames(folder: io.Folder, setup: Setup, resolution: Resolution) -> Film {
+  claim if succeeds {
+    result.played.is_over() and result.stamps.size == result.played.roost.frame + 1
+  }
 
   // It only succeeds if no frame failed to save, and the frames were synced after the last one.
   claim if succeeds { save_shots never failed }
@@ -94,18 +115,18 @@ fn save_frames(folder: io.Folder, setup: Setup, resolution: Resolution) -> Fligh
   }
 
   lens = Camera(setup, resolution)
-  var batch = List<Shot>()
+  var batch = List<Shot>(), stamps = List<Stamp>()
   played = flight.play(setup, now => {
     batch.push(shot_of(now))
     if batch.size == batch_size {
-      save_shots(folder, lens, batch)
+      stamps.append(save_shots(folder, lens, batch))
       batch.clear()
     }
   })
 
-  save_shots(folder, lens, batch)
+  stamps.append(save_shots(folder, lens, batch))
   folder.sync_tree()
-  played
+  Film { played, stamps }
 }
 
 fn shot_of(now: Flight) -> Shot {
@@ -115,24 +136,46 @@ fn shot_of(now: Flight) -> Shot {
   Shot { frame: now.roost.frame, birds: now.birds_in_air() }
 }
 
-fn save_shots(folder: io.Folder, lens: Camera, shots: [Shot]) {
-  claim if succeeds { io.Folder.save never failed }
+fn save_shots(folder: io.Folder, lens: Camera, shots: [Shot]) -> List<Stamp> {
+  claim if succeeds {
+    io.Folder.stage never failed and io.Folder.rename never failed
+  }
 
-  _ = cores.map(shots, shot => {
-    folder.save(frame_name(shot.frame), lens.draw(shot).ppm(), durable: false)
-  })
+  cores.map(shots, shot => save_frame(folder, frame_name(shot.frame), lens.draw(shot).ppm()))
+}
+
+// The stamp is taken before the frame has its name, so that no change to the frame can precede it.
+fn save_frame(folder: io.Folder, name: Str, ppm: [u8]) -> Stamp {
+  draft = ".{name}.part"
+  folder.stage(name, ppm, at: draft, durable: false) catch e { fail folder.error(name, e.reason) }
+  stat = folder.stat(draft) else fail folder.error(name, :missing)
+  folder.rename(draft, name, durable: false)
+  Stamp.of(stat)
 }
 
 fn frame_name(frame: Int) -> Text { "{frame.zero_pad(6)}.ppm" }
 
-// Fails if any of the frames has been moved or removed since it was saved.
-fn check_frames(folder: io.Folder, frames: io.Folder, count: Int) {
+// Returns the frame that a file with this name would be played as.
+fn frame_named(name: Str) -> Int? {
+  frame = try (try name.strip_suffix(".ppm")).parse_digits(10)
+  if name == frame_name(frame) { frame } else { none }
+}
+
+// Fails for the earliest frame that has been moved, removed or changed since it was saved, or that
+// isn't one of this clip's.
+fn check_frames(folder: io.Folder, frames: io.Folder, stamps: [Stamp]) {
   // No frame goes unchecked, however long the clip is.
   claim if succeeds {
-    last io.Folder.list_names(listed, below) returned found
+    last io.Folder.list(listed, below) returned found
       and identical(listed, frames)
       and below == ""
-      and every frame in 0..count { found.has(frame_name(frame)) }
+      and every frame, stamp in stamps {
+        any file in found {
+          file.name == frame_name(frame)
+            and file.stat.size == stamp.size
+            and file.stat.modified == stamp.modified
+        }
+      }
   }
 
   is_in_place = folder.stat("frames") is some(named)
@@ -140,9 +183,18 @@ fn check_frames(folder: io.Folder, frames: io.Folder, count: Int) {
     and named.is_same_file(held)
   if not is_in_place { fail folder.error("frames", :changed) }
 
-  names = Set.of(frames.list_names())
-  for frame in 0..count {
-    if not names.has(frame_name(frame)) { fail frames.error(frame_name(frame), :missing) }
+  files = frames.list()
+  by_name = Map.of(files, file => (file.name, Stamp.of(file.stat)))
+  for frame, stamp in stamps {
+    name = frame_name(frame)
+    now = by_name.get(name) else fail frames.error(name, :missing)
+    if now != stamp { fail WrongFrame { path: frames.name_of(name) } }
+  }
+
+  for file in files {
+    if frame_named(file.name) is some(frame) and frame >= stamps.size {
+      fail WrongFrame { path: frames.name_of(file.name) }
+    }
   }
 }
 

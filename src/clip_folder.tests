@@ -1,5 +1,10 @@
 import system { FakeDisk }
 
+fn refusal(folder: io.Folder, frames: io.Folder, stamps: [Stamp]) -> Text {
+  check_frames(folder, frames, stamps) catch e { return "{e}" }
+  "accepted"
+}
+
 test "the check names a missing frame, whichever one it is"
     with Fs, Disk, FileInfo, FileControl = FakeDisk.new() {
   count = each(1, 2, 25, 325)
@@ -7,15 +12,25 @@ test "the check names a missing frame, whichever one it is"
   folder = io.Folder.open_or_create("clip")
   io.make_folders("clip/frames")
   frames = folder.subfolder("frames")
-  for name in names { frames.save(name, "", durable: false) }
-  expect check_frames(folder, frames, count) succeeds
+  stamps = names.map(name => save_frame(frames, name, ""))
+  expect check_frames(folder, frames, stamps) succeeds
 
   // The frame is renamed, so that the folder has as many files as it should.
   for name in names {
     frames.rename(name, "other.ppm")
-    expect check_frames(folder, frames, count) fails frames.error(name, :missing)
+    expect refusal(folder, frames, stamps) == "{frames.error(name, :missing)}"
     frames.rename("other.ppm", name)
   }
+}
+
+test "the check passes over files that wouldn't be played as frames"
+    with Fs, Disk, FileInfo, FileControl = FakeDisk.new() {
+  folder = io.Folder.open_or_create("clip")
+  io.make_folders("clip/frames")
+  frames = folder.subfolder("frames")
+  stamps = [save_frame(frames, "000000.ppm", "")]
+  for name in [".DS_Store", "000001.png", "000000 copy.ppm", "7.ppm"] { frames.save(name, "") }
+  expect check_frames(folder, frames, stamps) succeeds
 }
 
 test "a clip is saved if the free space can't be learned"

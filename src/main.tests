@@ -317,7 +317,7 @@ fn clip_files(name: Str) -> List<(Text, List<u8>)> {
 }
 
 // The file operations at which a tiny clip has saved its first frame, and not yet its last.
-type MidClip = Int where 200 <= it <= 1500
+type MidClip = Int where 200 <= it <= 2500
 
 test "whatever is done to the folder during a run, any answers are beside their own frames" (
   meddling: Meddling,
@@ -357,7 +357,7 @@ test "a run that loses an early, a middle or its last frame names it, and saves 
   set_time_limit(120s)
 
   // By the last of these file operations, every frame is saved, and none is checked yet.
-  (frame, operation) = each((1, 200), (200, 1500), (324, 1990))
+  (frame, operation) = each((1, 200), (200, 2500), (324, 3290))
   path = "clip/frames/{frame.zero_pad(6)}.ppm"
   with_tool(() => {
     (run, _) = sim.pause_at_file_operation(
@@ -392,7 +392,9 @@ test "a run whose frames are emptied and overwritten names the earliest, and sav
       },
     )
 
-    expect run.exit_code == 1 and run.stderr.contains("clip/frames/000000.ppm")
+    why = "it isn't a frame that this run saved, or it has changed"
+    expect run
+      == CommandResult { exit_code: 1, stderr: "roost: \"clip/frames/000000.ppm\": {why}\n" }
     expect io.list_names("clip") == ["frames"]
   })
 }
@@ -740,6 +742,7 @@ test "frames that just fit are announced before the first is saved" with scenari
     })
 
     run = run_command("--birds 3 {options} --out clip")
-    expect run.stderr.starts_with("{line}roost: \"clip/frames/") and frame_file(0) is none
+    expect run.stderr == "{line}roost: \"clip/frames/000000.ppm\": it's too large\n"
+    expect io.list_names("clip/frames").is_empty()
   })
 }
