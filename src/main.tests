@@ -565,6 +565,22 @@ test "a file that's missing or bad is named, and nobody is scored" with scenario
   })
 }
 
+test "a name that would garble the scores is refused, and isn't printed" with scenarios {
+  (rows, line) = each(
+    ("Bo,190\n\u{1b}[2JAnn,3\n", 3),
+    ("Ann,3\nBo,190\nAnn\u{0},4\n", 4),
+    ("\"Cy\u{9b}2J\",3\nBo,190\n", 2),
+  )
+  with_tool(() => {
+    write_file("counts.csv", "name,end\n{rows}")
+    write_file("answers.txt", twelve_birds)
+    expect run_command(score) == CommandResult {
+      exit_code: 1,
+      stderr: "roost: \"counts.csv\": line {line}: the name has a control character\n",
+    }
+  })
+}
+
 test "the help explains scoring, and a clip still needs --birds" with scenarios {
   with_tool(() => {
     help = run_command("--help").stdout
