@@ -13,6 +13,9 @@ pub data Reading { time: Size, total: Clicks }
 pub type Volunteer { pub readonly name: Text, pub readonly readings: List<Reading> }
   claim @readings.size > 0 and are_rising(@readings)
 
+  // The name is printed, so it has no control character but a tab.
+  claim every c in @name.chars { Int(c) == 9 or 0x20 <= Int(c) < 0x7f or Int(c) >= 0xa0 }
+
 spec fn are_rising(readings: [Reading]) -> Bool {
   every later, reading in readings {
     reading.time > 0 and every earlier in 0..later {

@@ -61,6 +61,7 @@ test "the first bad row is refused, with its line and the reason" {
     ("\"Bo\rLee\",1,2,3", "the name has more than one line"),
     ("\"Bo\n\",1,2,3", "the name has more than one line"),
     ("Bo\u{2028}Lee,1,2,3", "the name has more than one line"),
+    ("\"\u{1b}Bo\nLee\",1,2,3", "the name has more than one line"),
     ("\" Ann\",1,2,3", "an earlier row has the same name"),
     ("Bo,1,2, ", "the reading at the end is blank"),
     ("Bo,,,", "the reading at the end is blank"),
@@ -76,6 +77,22 @@ test "the first bad row is refused, with its line and the reason" {
   later = each("", "Ann,1,2,3\n", "\"Cy,1,2,3\n")
   expect refusal("name,0:15,0:30,end\r\nAnn,1,2,3\r\n\r\n,,,\r\n{row}\r\n{later}")
     == "line 5: {reason}"
+}
+
+test "a name is refused for any control character but a tab, wherever it is, and for no other" {
+  for code in 0..0x2100 {
+    c = Char.of(u32(code)) else panic("these are all characters")
+    expected = match code {
+      0x0a..=0x0d | 0x85 | 0x2028 | 0x2029 => "line 2: the name has more than one line"
+      0x00..=0x08 | 0x0e..=0x1f | 0x7f..=0x9f => "line 2: the name has a control character"
+      else => "accepted"
+    }
+
+    for name in ["{c}Ann", "A{c}nn", "Ann{c}"] {
+      expect refusal("name,end\n\"{name.replace("\"", "\"\"")}\",1\n") == expected
+      if c is not '"' | ',' | '\n' | '\r' { expect refusal("name,end\n{name},1\n") == expected }
+    }
+  }
 }
 
 test "a row that isn't CSV is refused at the line where it begins" {
