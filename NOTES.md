@@ -26,6 +26,8 @@ None.
 14. With `--length`, at most two birds go in during any frame.
 15. With `--length`, frames that need more than the disk's free space are refused before anything is
     flown or saved.
+16. No volunteer's name is printed with a control character in it, other than a tab: U+0000 to U+001F,
+    or U+007F to U+009F. Its row is refused, and the message leaves the name out.
 
 ## Other rules
 - A chimney is one of three: `house`, `school` or `mill`.
@@ -77,6 +79,7 @@ None.
 - Both files are UTF-8. In the counts, a tab or a no-break space around a cell's text is a space, and a
   line break isn't. A reading may have leading zeros. Names that differ only in letter case are
   different volunteers.
+- A name with a line break is refused for that, even if it has another control character too.
 - Line numbers are the file's own, counting empty rows. A bad row that spans lines is given by its first.
 - The false dives and passes in a "Worst" line have thousands commas, as in the sheet's totals.
 - A total that's off by less than 0.05% shows "(0.0%)".

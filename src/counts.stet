@@ -120,6 +120,7 @@ fn volunteer_in(row: Row, times: [Size]) -> Volunteer {
   name = row.cells[0]
   if name.is_empty() { fail row.error("the name is empty") }
   if name.chars.any(is_line_break) { fail row.error("the name has more than one line") }
+  if name.chars.any(is_control) { fail row.error("the name has a control character") }
 
   var readings = List<Reading>()
   for column, time in times {
@@ -146,6 +147,9 @@ fn volunteer_in(row: Row, times: [Size]) -> Volunteer {
 fn clicks_in(cell: Str) -> Clicks? { Clicks.of(try cell.parse_digits(10)) }
 
 fn is_line_break(c: Char) -> Bool { c is '\n'..='\r' | '\u{85}' | '\u{2028}' | '\u{2029}' }
+
+// A tab isn't counted, since it's a space.
+fn is_control(c: Char) -> Bool { c is '\u{0}'..='\u{1f}' | '\u{7f}'..='\u{9f}' and c != '\t' }
 
 fn without_spaces(cell: Str) -> Text {
   unicode.trim_where(cell, c => c.is_space() and not is_line_break(c))
