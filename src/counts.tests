@@ -23,6 +23,14 @@ test "the same counts are read however a spreadsheet has written them" {
   expect summary(text) == [("Bo", [(15, 70), (30, 150), (41, 171)]), ("Ann", [(15, 88), (41, 204)])]
 }
 
+test "a no-break space beside a quoted cell is dropped, and one inside a name is kept" {
+  heading = "\u{a0}\"name\",\"end\"\u{a0}\n"
+  rows = "\"Ann\u{a0}Lee\"\u{a0},204\n \u{a0}\"Bo,\tJr.\",\u{2003}\"190\"\u{a0} \n"
+  expect summary(heading + rows) == [("Ann\u{a0}Lee", [(41, 204)]), ("Bo,\tJr.", [(41, 190)])]
+  expect refusal("name,end\n\"Bo\"\u{a0},190\n\"Ann\"\u{a0}Lee,204\n")
+    == "line 3: there's text after a cell's closing quote"
+}
+
 test "the ends of each range are accepted" {
   expect summary("name,0:01,0:02,0:40,end\nA,0,0,99999,99999\n")
     == [("A", [(1, 0), (2, 0), (40, 99_999), (41, 99_999)])]
