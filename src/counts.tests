@@ -1,3 +1,5 @@
+import sim
+
 // Each volunteer's name, and the time and total of each reading, for a clip of 41 seconds.
 fn summary(contents: [u8]) -> List<(Text, List<(Int, Int)>)> {
   parse(contents, 41).volunteers.map(volunteer => {
@@ -29,6 +31,54 @@ test "a no-break space beside a quoted cell is dropped, and one inside a name is
   expect summary(heading + rows) == [("Ann\u{a0}Lee", [(41, 204)]), ("Bo,\tJr.", [(41, 190)])]
   expect refusal("name,end\n\"Bo\"\u{a0},190\n\"Ann\"\u{a0}Lee,204\n")
     == "line 3: there's text after a cell's closing quote"
+}
+
+// Unicode's spaces, other than its line breaks.
+const spaces = "\t \u{a0}\u{1680}\u{2000}\u{2001}\u{2002}\u{2003}\u{2004}\u{2005}\u{2006}\u{2007}"
+  + "\u{2008}\u{2009}\u{200a}\u{202f}\u{205f}\u{3000}"
+
+// Returns up to two spaces of any kinds.
+fn draw_spaces() -> Text {
+  List.filled_by(Sim.below(3), _ => "{sim.one_of(spaces.char_list())}").join("")
+}
+
+// Returns a name with spaces, commas and quotes in any order in its middle.
+fn draw_name(number: Int) -> Text {
+  middle = List.filled_by(Sim.below(4), _ => draw_spaces() + sim.one_of(["", "ë", ",", "\""]))
+  "A{middle.join("")}{number}"
+}
+
+// Writes a cell with any spaces around its text, and around its quotes if it has them.
+fn draw_cell(text: Str) -> Text {
+  padded = draw_spaces() + text + draw_spaces()
+  if not text.has(',') and not text.has('"') and Sim.below(2) == 0 { return padded }
+  "{draw_spaces()}\"{padded.replace("\"", "\"\"")}\"{draw_spaces()}"
+}
+
+test "any spaces around any cell are dropped, quoted or not, and none inside a name" (_run: u16) {
+  names = List.filled_by(3, draw_name)
+  var lines: List<Text> = [["name", "0:15", "end"].map(draw_cell).join(",")]
+  for name in names { lines.push([name[..], "", "7"].map(draw_cell).join(",")) }
+  text = sim.one_of(["", "\u{feff}"]) + lines.join(sim.one_of(["\n", "\r\n"]))
+  readings: List<(Int, Int)> = [(41, 7)]
+  expect summary(text) == names.map(name => (name, readings))
+}
+
+test "a bad row is refused in the same words, whichever space is beside its quotes" {
+  row = each(
+    `"Ann"_"Lee",1`,
+    `"Ann"_Lee,1`,
+    `Ann_"Lee",1`,
+    `_"Ann,1`,
+    `Ann,_"1"_,_""_`,
+    "_\"Ann_\n_\"\"Lee\"_,_\"1\"",
+    "\"Ann\"_\u{2028},1",
+  )
+  plain = refusal("name,end\n{row.replace("_", " ")}\n")
+  expect plain.starts_with("line 2: ")
+  for space in spaces.chars {
+    expect refusal("name,end\n{row.replace("_", "{space}")}\n") == plain
+  }
 }
 
 test "the ends of each range are accepted" {
@@ -111,6 +161,8 @@ test "a row that isn't CSV is refused at the line where it begins" {
 
 test "a line that isn't UTF-8 is refused, unless an earlier one is bad" {
   expect refusal(concat(["name,end\nAnn,1\nZo", [0xeb], ",1\n"])).starts_with("line 3: ")
+  expect refusal(concat(["name,end\n\"Zo", [0xeb], "\"\u{a0},1\n"]))
+    == refusal(concat(["name,end\n\"Zo", [0xeb], "\" ,1\n"]))
   expect refusal(concat(["name,end\nAnn,x\nZo", [0xeb], ",1\n"])).starts_with("line 2: ")
 }
 
