@@ -76,9 +76,10 @@ None.
 - 99:59 is the latest time in the counts. In a longer clip, the last stretch runs on to the end.
 - A sheet still serves with CRLF, a byte-order mark, other spacing, or no line break at its end. So does
   one for more than 10,000 birds, from before that limit.
-- Both files are UTF-8. In the counts, a tab or a no-break space around a cell's text is a space, and a
-  line break isn't. A reading may have leading zeros. Names that differ only in letter case are
-  different volunteers.
+- Both files are UTF-8. In the counts, spaces are dropped around a cell's text and around its quotes, in
+  the heading too. A tab, a no-break space or any other of Unicode's is a space, and a line break isn't.
+  Those in the middle of a name stay as typed. A reading may have leading zeros. Names that differ only
+  in letter case are different volunteers.
 - A name with a line break is refused for that, even if it has another control character too.
 - Line numbers are the file's own, counting empty rows. A bad row that spans lines is given by its first.
 - The false dives and passes in a "Worst" line have thousands commas, as in the sheet's totals.

@@ -151,8 +151,29 @@ fn is_line_break(c: Char) -> Bool { c is '\n'..='\r' | '\u{85}' | '\u{2028}' | '
 // A tab isn't counted, since it's a space.
 fn is_control(c: Char) -> Bool { c is '\u{0}'..='\u{1f}' | '\u{7f}'..='\u{9f}' and c != '\t' }
 
-fn without_spaces(cell: Str) -> Text {
-  unicode.trim_where(cell, c => c.is_space() and not is_line_break(c))
+// Whether this is one of the spaces that are dropped around a cell's text.
+fn is_padding(c: Char) -> Bool { c.is_space() and not is_line_break(c) }
+
+fn without_spaces(cell: Str) -> Text { unicode.trim_where(cell, is_padding) }
+
+// The CSV reader only drops ASCII's spaces around a quoted cell, so this puts one of those in place
+// of any others there. Leaving them out instead would make one cell of `"a" "b"`.
+fn with_plain_spaces(line: Str, starts_in_quotes: Bool) -> Text {
+  var plain = "", spaces = "", is_in_quotes = starts_in_quotes
+  for c in line.chars {
+    if is_padding(c) and not is_in_quotes {
+      spaces.push_char(c)
+      continue
+    }
+
+    is_beside_quote = c == '"' or plain.ends_with("\"")
+    if is_beside_quote and not spaces.is_empty() { plain.push(' ') } else { plain.add(spaces) }
+    spaces.clear()
+    plain.push_char(c)
+    if c == '"' { is_in_quotes = not is_in_quotes }
+  }
+
+  plain  // Any spaces that are left over come after the last cell.
 }
 
 // Gives one row at a time, so that a fault in the CSV can't hide a bad row before it.
@@ -169,7 +190,13 @@ fn Rows.new(contents: [u8]) -> Rows {
 
 fn Rows.next(edit self) -> Row? {
   while @at < @lines.size {
-    step = @reader.add_line(@lines[@at])
+    line = @lines[@at]
+    step = if not line.is_ascii() and line.utf8() is some(text) {
+      @reader.add_line(with_plain_spaces(text, @reader.is_mid_row()))
+    } else {
+      @reader.add_line(line)
+    }
+
     @at += 1
     if step is :invalid(kind) { fail @error(kind) }
     if step is :need_input { continue }
