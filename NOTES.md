@@ -25,7 +25,7 @@ None.
 13. Without `--length`, every clip, sheet and score is byte for byte as it was before that option.
 14. With `--length`, at most two birds go in during any frame.
 15. With `--length`, frames that need more than the disk's free space are refused before anything is
-    flown or saved.
+    flown or saved, if that space can be learned.
 16. No volunteer's name is printed with a control character in it, other than a tab: U+0000 to U+001F,
     or U+007F to U+009F. Its row is refused, and the message leaves the name out.
 

@@ -68,10 +68,13 @@ pub fn save(path: Path, setup: Setup, resolution: Resolution) -> Int {
       and stamps == filmed.stamps
   }
 
-  // With a length, nothing is flown or saved if the disk says that it has no room for the pixels.
+  // With a length, nothing is flown or saved if the folder's disk has no room for the pixels.
   claim before save_frames(_, flown, size) {
     if flown.length is some(length) {
-      last Disk.free_space(_) returned answer
+      last Disk.free_space(asked) returned answer
+        and any io.Folder.open_or_create(named) returned opened {
+          identical(named, path) and identical(asked, opened.handle)
+        }
         and if answer is :ok(free) { 25 * length.seconds * 3 * size.width * size.height <= free }
     }
   }
