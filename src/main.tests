@@ -10,7 +10,7 @@ import server/scenarios {
 }
 import ./camera { Camera, Shot }
 import ./poster
-import ./sample_sheets { twelve_birds }
+import ./sample_sheets { nearly_full, one_bird, thirty_birds, twelve_birds }
 
 fn with_tool(scene: fn()) { scenarios.run(main, autostart: false, scene) }
 
@@ -89,42 +89,14 @@ test "a flock of 10,000 is accepted, and the help gives that limit" with scenari
 
 // This test and the next keep a trainer's old options giving the clip that they always did.
 test "a known sheet is printed byte for byte" with scenarios {
-  expected = """
-    Roost counting practice: answer sheet
-    --birds 12 --chimney school --difficulty expert --seed 1
-
-    True count: 12 swifts in 0:17
-    Busiest second: 5 in (limit 25). Not counted: 6 false dives and 4 passes behind.
-
-    Most confusing moments
-    1. 0:06  10 reached the rim, 5 went in: 3 false dives, 2 passes behind, 4 bunched entries.
-    2. 0:09  4 reached the rim, 3 went in: 1 false dive, 3 bunched entries.
-    3. 0:08  3 reached the rim, 1 went in: 1 false dive, 1 pass behind.
-    4. 0:10  1 reached the rim, 0 went in: 1 pass behind.
-    5. 0:13  1 reached the rim, 0 went in: 1 false dive.
-
-    Second by second. Inside and In air are as of the second's end.
-      Time  Entries  False dives  Passes   Inside   In air
-      0:00        0            0       0        0       12
-      0:01        0            0       0        0       12
-      0:02        0            0       0        0       12
-      0:03        0            0       0        0       12
-      0:04        0            0       0        0       12
-      0:05        0            0       0        0       12
-      0:06        5            3       2        5        7  #####
-      0:07        0            0       0        5        7
-      0:08        1            1       1        6        6  #
-      0:09        3            1       0        9        3  ###
-      0:10        0            0       1        9        3
-      0:11        2            0       0       11        1  ##
-      0:12        0            0       0       11        1
-      0:13        0            1       0       11        1
-      0:14        0            0       0       11        1
-      0:15        1            0       0       12        0  #
-      0:16        0            0       0       12        0
-    """
+  (options, expected) = each(
+    ("--birds 12 --difficulty expert", twelve_birds),
+    ("--birds 1 --length 0:20", one_bird),
+    ("--birds 300 --chimney mill --difficulty expert --seed -5 --length 0:20", nearly_full),
+    ("--birds 30 --chimney house --difficulty easy --seed 9 --length 0:40", thirty_birds),
+  )
   with_tool(() => {
-    expect run_command("--birds 12 --difficulty expert") == CommandResult { stdout: "{expected}\n" }
+    expect run_command(options) == CommandResult { stdout: expected }
   })
 }
 
@@ -190,6 +162,14 @@ test "a folder that holds anything is left alone" with scenarios {
     run = run_command(tiny_clip)
     expect run.exit_code == 1 and run.stderr.contains("empty")
     expect read_file("clip/answers.txt") == "earlier" and frame_file(0) is none
+  })
+}
+
+test "a clip with a length isn't announced if its folder is in use" with scenarios {
+  with_tool(() => {
+    write_file("clip/notes.txt", "mine\n")
+    expect run_command("--birds 2 --length 0:20 --size tiny -o clip")
+      == CommandResult { exit_code: 1, stderr: "roost: \"clip\": the folder isn't empty\n" }
   })
 }
 
@@ -514,6 +494,42 @@ test "counts are scored against a sheet without its frames, and no file is chang
   })
 }
 
+test "a sheet with CRLF, readings with zeros and names that differ in case are scored"
+    with scenarios {
+  expected = """
+    Roost counting practice: scores
+    --birds 30 --chimney house --difficulty easy --seed 9 --length 0:40
+
+    True count: 30 swifts in 0:40
+
+    Group of 3: median 30, exact. Within 10%: 2.
+      0:00-0:16  median of 3: 13, true 13: exact
+      0:16-0:30  median of 2: 9.5, true 12: 2.5 under
+      0:30-0:40  median of 2: 5.5, true 5: 0.5 over
+
+    1. Ann: counted 30, exact
+      0:00-0:16  counted 13, true 13: exact
+      0:16-0:30  counted 12, true 12: exact
+      0:30-0:40  counted 5, true 5: exact
+
+    2. ann: counted 33, 3 over (10.0%)
+      0:00-0:16  counted 15, true 13: 2 over
+      0:16-0:40  counted 18, true 17: 1 over
+      Worst: 0:00-0:16, with 2 false dives and 1 pass behind. See 0:07, 0:09, 0:11.
+
+    3. Bo: counted 26, 4 under (13.3%)
+      0:00-0:16  counted 13, true 13: exact
+      0:16-0:30  counted 7, true 12: 5 under
+      0:30-0:40  counted 6, true 5: 1 over
+      Worst: 0:16-0:30, with 1 false dive and 1 pass behind. See 0:23, 0:26.
+    """
+  with_tool(() => {
+    write_file("counts.csv", "name,0:16,0:30,end\nAnn,013,25,0030\nann,15,,33\nBo,13,20,26\n")
+    write_file("answers.txt", "\u{feff}" + thirty_birds.replace("\n", "\r\n").trim_end())
+    expect run_command(score) == CommandResult { stdout: "{expected}\n" }
+  })
+}
+
 test "either scoring option alone, or both with any clip option, exits with 2" with scenarios {
   arguments = each(
     "--counts counts.csv",
@@ -534,6 +550,7 @@ test "either scoring option alone, or both with any clip option, exits with 2" w
     names = io.list_names(".")
     run = run_command(arguments)
     expect run.exit_code == 2 and run.stdout == "" and run.stderr.contains("--counts and --answers")
+    expect run.stderr.contains("together") == not arguments.starts_with(score)
     expect io.list_names(".") == names
   })
 }
@@ -541,10 +558,16 @@ test "either scoring option alone, or both with any clip option, exits with 2" w
 test "a file that's missing or bad is named, and nobody is scored" with scenarios {
   good = "name,end\nAnn,12\n"
   cut_short = twelve_birds.cut_text("  0:16").0
+  wrong_length = one_bird.replace("--length 0:20", "--length 0:21")
   (counts, answers, message) = each<(Str?, Str?, Str)>(
     (none, twelve_birds, `"counts.csv": no such file or folder`),
     (good, none, `"answers.txt": no such file or folder`),
     (good, cut_short, `"answers.txt": the sheet lacks the second 0:16`),
+    (
+      "name,end\nAnn,x\n",
+      wrong_length,
+      `"answers.txt": the sheet's totals disagree with its table`,
+    ),
     (twelve_birds, good, `"answers.txt": it isn't an answer sheet`),
     ("name,end\n", twelve_birds, `"counts.csv": there are no volunteers`),
     (
@@ -556,6 +579,11 @@ test "a file that's missing or bad is named, and nobody is scored" with scenario
       "name,0:10,0:17,end\nAnn,9,12,12\n",
       twelve_birds,
       `"counts.csv": line 1: 0:17 isn't before the clip's end, which is 0:17`,
+    ),
+    (
+      "name,end\nAnn,1\n\n\u{a0}\"\u{1b}Bo\nLee\"\u{a0},1\n",
+      one_bird,
+      `"counts.csv": line 4: the name has more than one line`,
     ),
   )
   with_tool(() => {
