@@ -8,7 +8,7 @@ import ./flight { Flight, Setup }
 import ./length { Length }
 import ./picture { Resolution }
 import ./poster
-import ./sheet
+import ./sheet_writer
 
 // This many frames are drawn and saved side by side.
 const batch_size = 32
@@ -205,5 +205,5 @@ fn save_answers(folder: io.Folder, played: Flight) {
   proved require played.is_over()
 
   folder.save("answers.svg", poster.svg(played))
-  folder.save("answers.txt", sheet.text(played))
+  folder.save("answers.txt", sheet_writer.text(played))
 }

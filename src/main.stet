@@ -11,7 +11,7 @@ import ./length { Length }
 import ./picture { Resolution }
 import ./roost { FlockSize }
 import ./scoring
-import ./sheet
+import ./sheet_writer
 import ./timetable
 import ./timing { clock, frames_per_second }
 
@@ -118,7 +118,7 @@ fn run(options: Options) {
       "Saved {frames} frames, to play at {frames_per_second} a second, and the answers."
     )
   } else {
-    io.with_stdout(add => add(sheet.text(flight.play(setup, _ => {}))))
+    io.with_stdout(add => add(sheet_writer.text(flight.play(setup, _ => {}))))
   }
 }
 

@@ -192,7 +192,7 @@ test "of two runs into one folder at once, one makes its clip and the other is r
     expect is_whole_clip()
 
     made = if codes[0] == 0 { tiny_setup } else { Setup { ..tiny_setup, difficulty: :expert } }
-    expect read_file("clip/answers.txt") == sheet.text(expect_frames_of(made))
+    expect read_file("clip/answers.txt") == sheet_writer.text(expect_frames_of(made))
   })
 }
 
@@ -213,7 +213,7 @@ test "every saved file is of the clip that was asked for" with scenarios {
     expect run_command("{options} --size tiny --out clip").exit_code == 0
 
     played = expect_frames_of(setup)
-    expect read_file("clip/answers.txt") == sheet.text(played)
+    expect read_file("clip/answers.txt") == sheet_writer.text(played)
     expect read_file("clip/answers.svg") == poster.svg(played)
   })
 }

@@ -1,13 +1,13 @@
 // The answer sheet as an SVG picture, to show after the count: the tracks of the birds in each
 // confusing moment, and a bar for every second.
 import markup
-import ./answers { Second }
 import ./chimney { project }
 import ./flight { Flight }
 import ./roost { Move }
 import ./route { Route }
-import ./sheet
+import ./sheet_writer
 import ./timing { clock }
+import ./true_counts { Second }
 
 // The layout, in pixels.
 const page_width = 1100  // This leaves room for the limit's label after a full minute's bars.
@@ -35,11 +35,11 @@ table color_of(move: Move) -> Str {
 pub fn svg(played: Flight) -> Text {
   proved require played.is_over()
 
-  draw(played, answers.seconds(played))
+  draw(played, true_counts.seconds(played))
 }
 
 fn draw(played: Flight, seconds: [Second]) -> Text {
-  moments = answers.confusing_moments(seconds)
+  moments = true_counts.confusing_moments(seconds)
   cards = List.filled_by(moments.size, index => card(played, moments[index], index))
 
   limit = played.setup.difficulty.entry_limit
@@ -57,9 +57,9 @@ fn draw(played: Flight, seconds: [Second]) -> Text {
       viewBox="0 0 {page_width} {height}" font-family="Helvetica, Arial, sans-serif" font-size="13" fill="#222">
     <title>Roost counting practice: answer sheet</title>
     <rect width="{page_width}" height="{height}" fill="#fff"/>
-    <text x="{margin}" y="56" font-size="28" font-weight="bold">{sheet.headline(played, seconds)}</text>
-    <text x="{margin}" y="82" font-size="15">{sheet.totals(played.setup, seconds)}</text>
-    <text x="{margin}" y="103" fill="#666">{sheet.options(played.setup)}</text>
+    <text x="{margin}" y="56" font-size="28" font-weight="bold">{sheet_writer.headline(played, seconds)}</text>
+    <text x="{margin}" y="82" font-size="15">{sheet_writer.totals(played.setup, seconds)}</text>
+    <text x="{margin}" y="103" fill="#666">{sheet_writer.options(played.setup)}</text>
     {legend()}
     <text x="{margin}" y="{cards_top - 14}" font-size="18" font-weight="bold">Most confusing moments</text>
     {cards}
@@ -91,9 +91,9 @@ fn legend_item(move: Move, label: Str, index: Int) -> Html {
 // The inner picture is measured in centimeters from the chimney's mouth.
 fn card(played: Flight, moment: Second, index: Int) -> Html {
   stack = played.setup.chimney.width * 100
-  tracks = answers.routes_in(played.routes, moment.number).map(route => track(route))
+  tracks = true_counts.routes_in(played.routes, moment.number).map(route => track(route))
   var lines = List<Html>()
-  for row, reason in sheet.reasons(moment) {
+  for row, reason in sheet_writer.reasons(moment) {
     lines.push("<text y='{204 + 16 * row}' fill='#666'>{reason}</text>")
   }
 
@@ -105,7 +105,7 @@ fn card(played: Flight, moment: Second, index: Int) -> Html {
     <g fill="none" stroke-width="2.6" stroke-linecap="round">{tracks}</g>
     </svg>
     <text y="169" font-size="15" font-weight="bold">{index + 1}. At {clock(moment.number)}</text>
-    <text y="187">{sheet.verdict(moment)}</text>
+    <text y="187">{sheet_writer.verdict(moment)}</text>
     {lines}
     </g>
     """
@@ -181,7 +181,7 @@ test "the picture shows each second's true entries, and a track for each bird in
     flight.Setup { flock_size: 120, chimney: :mill, difficulty: :easy, seed: 1 },
     _ => {},
   )
-  seconds = answers.seconds(played)
+  seconds = true_counts.seconds(played)
   expect seconds.size > seconds_per_chart
 
   page = svg(played)
@@ -190,6 +190,6 @@ test "the picture shows each second's true entries, and a track for each bird in
   expect labels.filter_map(label => label)
     == seconds.map(second => Int(second.count.entries)).filter(entries => entries > 0)
   expect page.count("<polyline")
-    == answers.confusing_moments(seconds).sum(moment => moment.apparent_entries())
+    == true_counts.confusing_moments(seconds).sum(moment => moment.apparent_entries())
   expect page.count("<circle") == 5
 }

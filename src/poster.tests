@@ -66,7 +66,7 @@ test "each bar shows its second's entries, false dives and passes, in the legend
   page = svg(played)
   expect Set.of(Move.all.map(move => legend_color(page, move))).size == 3
 
-  moments = answers.confusing_moments(answers.seconds(played)).map(moment => moment.number)
+  moments = true_counts.confusing_moments(true_counts.seconds(played)).map(moment => moment.number)
   bird_height = limit_line(page).y / F64(limit)
   columns = sections(page, "<g transform='translate")
   expect 25 * columns.size == played.roost.frame + 1
@@ -127,18 +127,20 @@ test "each card has its moment's numbers, and each track has the color of what i
   (chimney, centimeters) = each((Chimney.house, 90), (:school, 160), (:mill, 240))
   played = flight.play(Setup { flock_size: 60, chimney, difficulty: :hard, seed: 2 }, _ => {})
   page = svg(played)
-  for line in [1, 3, 4] { expect page.contains(">{sheet.text(played).lines()[line]}<") }
+  for line in [1, 3, 4] {
+    expect page.contains(">{sheet_writer.text(played).lines()[line]}<")
+  }
 
   cards = sections(page, "<svg width=")
   expect cards.size == 5
-  for index, moment in answers.confusing_moments(answers.seconds(played)) {
+  for index, moment in true_counts.confusing_moments(true_counts.seconds(played)) {
     shown = cards[index]
     moves = dives_in(played, moment.number).map(route => route.move)
     entries = moves.count(move => move is :entry)
     expect shown.contains("<rect x=\"{-centimeters / 2}\" width=\"{centimeters}\"")
     expect shown.contains(">{index + 1}. At {clock(moment.number)}<")
     expect shown.contains(">{moves.size} reached the rim, {entries} went in<")
-    expect sheet.reasons(moment).all(reason => shown.contains(">{reason}<"))
+    expect sheet_writer.reasons(moment).all(reason => shown.contains(">{reason}<"))
 
     tracks = sections(shown, "<polyline ")
     expect tracks.map(line => move_shown(line)) == moves
@@ -196,8 +198,8 @@ test "no text is cut off or overlaps anything when every second is as busy as th
   feints = each(0, difficulty.entry_limit)
   seconds = List.filled_by(121, number => Second {
     number,
-    count: answers.Count { entries: difficulty.entry_limit, inside: 0, in_air: 0 },
-    distractions: answers.Distractions {
+    count: true_counts.Count { entries: difficulty.entry_limit, inside: 0, in_air: 0 },
+    distractions: true_counts.Distractions {
       false_dives: feints,
       passes: feints,
       bunched: if number is 0 | 59 | 60 | 119 | 120 { difficulty.entry_limit } else { 0 },

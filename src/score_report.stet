@@ -1,16 +1,16 @@
 // The volunteers' scores, as plain text.
-import ./answer_key { AnswerKey }
 import ./counts { Counts }
 import ./group { Group, Median }
 import ./scores { Score, Tally, Worst }
-import ./sheet
+import ./sheet_reader { Sheet }
+import ./sheet_writer
 import ./timing { clock }
 
-pub fn text(counted: Counts, key: AnswerKey) -> Text {
-  proved require counted.is_for(key.totals.length)
+pub fn text(counted: Counts, sheet: Sheet) -> Text {
+  proved require counted.is_for(sheet.totals.length)
 
-  all = scores.closest_first(counted.volunteers, key)
-  var lines: List<Text> = ["Roost counting practice: scores", key.options, "", key.headline, ""]
+  all = scores.closest_first(counted.volunteers, sheet)
+  var lines: List<Text> = ["Roost counting practice: scores", sheet.options, "", sheet.headline, ""]
   lines.append(group_lines(group.of(all, counted.times)))
   for score in all {
     lines.push("")
@@ -57,7 +57,7 @@ fn volunteer_lines(score: Score, rank: Int) -> List<Text> {
 
 fn worst_line(worst: Worst) -> Text {
   line = "  Worst: {span(worst.stretch.start, worst.stretch.end)},"
-    + " with {sheet.feints(worst.false_dives, worst.passes)}."
+    + " with {sheet_writer.feints(worst.false_dives, worst.passes)}."
   if worst.moments.is_empty() { return line }
   "{line} See {worst.moments.map(second => clock(second)).join(", ")}."
 }

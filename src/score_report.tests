@@ -1,8 +1,8 @@
 import ./sample_sheets { Dives, made_up, twelve_birds }
 
 fn report(csv: Str, answers: Str) -> Text {
-  key = answer_key.parse(answers)
-  text(counts.parse(csv, key.totals.length), key)
+  sheet = sheet_reader.parse(answers)
+  text(counts.parse(csv, sheet.totals.length), sheet)
 }
 
 test "blanks, ties and a stretch that nobody has are reported as the ticket shows" {

@@ -1,6 +1,6 @@
 // Works out how far off each volunteer was, and ranks them.
-import ./answer_key { AnswerKey, Birds }
 import ./counts { Clicks, Volunteer }
+import ./sheet_reader { Sheet, Birds }
 
 // A count, beside the number of birds that really went in.
 pub data Tally { counted: Clicks, truth: Birds }
@@ -31,14 +31,14 @@ spec fn is_closest_first(all: [Score]) -> Bool {
 }
 
 // Scores everyone, and lists them from the closest total to the furthest.
-pub fn closest_first(volunteers: [Volunteer], key: AnswerKey) -> List<Score> {
-  proved require every volunteer in volunteers { volunteer.last_reading().time == key.rows.size }
+pub fn closest_first(volunteers: [Volunteer], sheet: Sheet) -> List<Score> {
+  proved require every volunteer in volunteers { volunteer.last_reading().time == sheet.rows.size }
 
   // Everyone is listed exactly once, with a score that comes from their own readings alone.
-  claim is_permutation(result, volunteers.map(volunteer => score_of(volunteer, key)))
+  claim is_permutation(result, volunteers.map(volunteer => score_of(volunteer, sheet)))
   claim is_closest_first(result)
 
-  var all = volunteers.map(volunteer => score_of(volunteer, key))
+  var all = volunteers.map(volunteer => score_of(volunteer, sheet))
   all.sort_by(score => score.birds_off())  // The sort is stable, so ties keep the file's order.
   all
 }
@@ -57,52 +57,52 @@ spec fn covers_once(stretches: [Stretch], length: Int) -> Bool {
   }
 }
 
-spec fn is_true(stretch: Stretch, key: AnswerKey) -> Bool {
-  stretch.start < stretch.end <= key.rows.size
-    and stretch.tally.truth == key.rows[stretch.start..stretch.end].sum(row => row.entries)
+spec fn is_true(stretch: Stretch, sheet: Sheet) -> Bool {
+  stretch.start < stretch.end <= sheet.rows.size
+    and stretch.tally.truth == sheet.rows[stretch.start..stretch.end].sum(row => row.entries)
 }
 
-fn score_of(volunteer: Volunteer, key: AnswerKey) -> Score {
-  proved require volunteer.last_reading().time == key.rows.size
+fn score_of(volunteer: Volunteer, sheet: Sheet) -> Score {
+  proved require volunteer.last_reading().time == sheet.rows.size
   claim result.name == volunteer.name and result.total.counted == volunteer.last_reading().total
-  claim result.total.truth == key.totals.flock_size
-  claim covers_once(result.stretches, key.totals.length)
+  claim result.total.truth == sheet.totals.flock_size
+  claim covers_once(result.stretches, sheet.totals.length)
 
   // A true count is of entries alone, and never of false dives or passes.
-  claim every stretch in result.stretches { is_true(stretch, key) }
-  claim result.stretches.sum(stretch => stretch.tally.truth) == key.totals.flock_size
+  claim every stretch in result.stretches { is_true(stretch, sheet) }
+  claim result.stretches.sum(stretch => stretch.tally.truth) == sheet.totals.flock_size
   claim result.stretches.sum(stretch => stretch.tally.counted - stretch.tally.truth)
     == result.total.counted - result.total.truth
 
-  stretches = stretches_of(volunteer, key)
+  stretches = stretches_of(volunteer, sheet)
   Score {
     name: volunteer.name,
-    total: Tally { counted: volunteer.last_reading().total, truth: key.totals.flock_size },
-    worst: worst_of(stretches, key),
+    total: Tally { counted: volunteer.last_reading().total, truth: sheet.totals.flock_size },
+    worst: worst_of(stretches, sheet),
     stretches,
   }
 }
 
-fn stretches_of(volunteer: Volunteer, key: AnswerKey) -> List<Stretch> {
-  proved require volunteer.last_reading().time == key.rows.size
-  claim covers_once(result, key.rows.size)
-  claim every stretch in result { is_true(stretch, key) }
-  claim result.sum(stretch => stretch.tally.truth) == key.totals.flock_size
+fn stretches_of(volunteer: Volunteer, sheet: Sheet) -> List<Stretch> {
+  proved require volunteer.last_reading().time == sheet.rows.size
+  claim covers_once(result, sheet.rows.size)
+  claim every stretch in result { is_true(stretch, sheet) }
+  claim result.sum(stretch => stretch.tally.truth) == sheet.totals.flock_size
   claim result.sum(stretch => stretch.tally.counted - stretch.tally.truth)
-    == volunteer.last_reading().total - key.totals.flock_size
+    == volunteer.last_reading().total - sheet.totals.flock_size
 
   var stretches = List<Stretch>(), start: Size = 0, so_far = 0
   for at, reading in volunteer.readings {
     invariant start == if at == 0 { 0 } else { volunteer.readings[at - 1].time }
     invariant so_far == if at == 0 { 0 } else { volunteer.readings[at - 1].total }
     invariant covers_once(stretches, start)
-    invariant every stretch in stretches { is_true(stretch, key) and stretch.end <= start }
+    invariant every stretch in stretches { is_true(stretch, sheet) and stretch.end <= start }
     invariant stretches.sum(stretch => stretch.tally.truth)
-      == key.rows[..start].sum(row => row.entries)
+      == sheet.rows[..start].sum(row => row.entries)
     invariant stretches.sum(stretch => stretch.tally.counted - stretch.tally.truth)
-      == so_far - key.rows[..start].sum(row => row.entries)
+      == so_far - sheet.rows[..start].sum(row => row.entries)
 
-    truth = key.rows[start..reading.time].sum(row => row.entries)
+    truth = sheet.rows[start..reading.time].sum(row => row.entries)
     tally = Tally { counted: reading.total - so_far, truth }
     stretches.push(Stretch { start, end: reading.time, tally })
     (start, so_far) = (reading.time, reading.total)
@@ -111,16 +111,16 @@ fn stretches_of(volunteer: Volunteer, key: AnswerKey) -> List<Stretch> {
   stretches
 }
 
-fn worst_of(stretches: [Stretch], key: AnswerKey) -> Worst? {
+fn worst_of(stretches: [Stretch], sheet: Sheet) -> Worst? {
   // Of those that tie, min_by returns the first.
   stretch = try stretches.min_by(stretch => -stretch.tally.error().abs())
   if stretch.tally.error() == 0 { return none }
 
-  rows = key.rows[stretch.start..stretch.end]
+  rows = sheet.rows[stretch.start..stretch.end]
   Worst {
     stretch,
     false_dives: rows.sum(row => row.false_dives),
     passes: rows.sum(row => row.passes),
-    moments: key.moments.filter(second => stretch.start <= second < stretch.end),
+    moments: sheet.moments.filter(second => stretch.start <= second < stretch.end),
   }
 }

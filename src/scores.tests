@@ -1,7 +1,7 @@
 import ./sample_sheets { twelve_birds }
 
 fn scores_for(csv: Str) -> List<Score> {
-  closest_first(counts.parse(csv, 17).volunteers, answer_key.parse(twelve_birds))
+  closest_first(counts.parse(csv, 17).volunteers, sheet_reader.parse(twelve_birds))
 }
 
 fn stretch(start: Size, end: Size, counted: Clicks, truth: Birds) -> Stretch {

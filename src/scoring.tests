@@ -151,7 +151,7 @@ fn Session.model(self, answers: Str) -> Text {
 test "the report is what a slow model gives" (_run: u8) {
   session = draw_session()
   answers = made_up(session.clip, session.moments)
-  key = answer_key.parse(answers)
-  expect score_report.text(counts.parse(session.csv(), key.totals.length), key)
+  sheet = sheet_reader.parse(answers)
+  expect score_report.text(counts.parse(session.csv(), sheet.totals.length), sheet)
     == session.model(answers)
 }

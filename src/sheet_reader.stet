@@ -1,7 +1,7 @@
 // Reads an answer sheet back from its text, and refuses one that's cut short or doesn't add up.
 import ./chimney { Chimney }
 import ./difficulty { Difficulty }
-import ./sheet
+import ./sheet_writer
 import ./timing { clock, parse_clock }
 
 // This is wider than FlockSize, since sheets from before that limit still serve. No flock this
@@ -26,7 +26,7 @@ data Request { flock_size: Birds, length: Size? }
 data Moment { second: Size, reached_rim: Birds, entries: Birds }
 
 // A sheet that's whole and adds up.
-pub type AnswerKey {
+pub type Sheet {
   pub readonly options: Text,
   pub readonly headline: Text,
   pub readonly totals: Totals,
@@ -68,23 +68,23 @@ pub fn BadSheet.message(self) -> Text {
   }
 }
 
-pub fn parse(contents: [u8]) -> AnswerKey {
+pub fn parse(contents: [u8]) -> Sheet {
   text = contents.utf8() else fail BadSheet.not_a_sheet
   var lines = Lines.new(text)
-  if not lines.skip(sheet.title) { fail BadSheet.not_a_sheet }
+  if not lines.skip(sheet_writer.title) { fail BadSheet.not_a_sheet }
 
   (options, asked_for) = lines.read(line => (line.trim(), try request_in(line)))
   (headline, (flock_size, length)) = lines.read(line => (line.trim(), try headline_in(line)))
   (busiest, false_dives, passes) = lines.read(totals_in)
   totals = Totals { flock_size, length, busiest, false_dives, passes }
 
-  if not lines.skip(sheet.moments_heading) { fail lines.error() }
+  if not lines.skip(sheet_writer.moments_heading) { fail lines.error() }
   var moments = List<Moment>()
-  while not lines.skip(sheet.table_heading) {
+  while not lines.skip(sheet_writer.table_heading) {
     moments.push(lines.read(line => moment_in(line, moments.size + 1)))
   }
 
-  if not lines.skip(sheet.column_names.join(" ")) { fail lines.error() }
+  if not lines.skip(sheet_writer.column_names.join(" ")) { fail lines.error() }
   var rows = List<Row>()
   while not lines.is_done() {
     (second, row) = lines.read(row_in)
@@ -96,7 +96,7 @@ pub fn parse(contents: [u8]) -> AnswerKey {
   check_table(rows, totals)
   if asked_for.flock_size != flock_size { fail BadSheet.wrong_totals }
   if asked_for.length is some(seconds) and seconds != length { fail BadSheet.wrong_totals }
-  AnswerKey { options, headline, totals, rows, moments: checked_moments(moments, rows) }
+  Sheet { options, headline, totals, rows, moments: checked_moments(moments, rows) }
 }
 
 fn check_table(rows: [Row], totals: Totals) {

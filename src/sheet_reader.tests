@@ -1,6 +1,6 @@
-import ./answers
 import ./flight { Setup }
 import ./sample_sheets { Dives, made_up, twelve_birds }
+import ./true_counts
 
 test "a sheet reads back as the clip that was flown" {
   (flock_size, difficulty, seed) = each(
@@ -10,19 +10,20 @@ test "a sheet reads back as the clip that was flown" {
     (90, :expert, 5),
   )
   played = flight.play(Setup { flock_size, chimney: :house, difficulty, seed }, _ => {})
-  seconds = answers.seconds(played)
-  text = sheet.text(played)
+  seconds = true_counts.seconds(played)
+  text = sheet_writer.text(played)
 
-  key = parse(text)
-  expect key.options == text.lines()[1] and key.headline == text.lines()[3]
-  expect key.totals.flock_size == flock_size and key.rows.size == seconds.size
-  for at, row in key.rows {
+  sheet = parse(text)
+  expect sheet.options == text.lines()[1] and sheet.headline == text.lines()[3]
+  expect sheet.totals.flock_size == flock_size and sheet.rows.size == seconds.size
+  for at, row in sheet.rows {
     expect row.entries == seconds[at].count.entries
     expect row.false_dives == seconds[at].distractions.false_dives
     expect row.passes == seconds[at].distractions.passes
   }
 
-  expect key.moments == answers.confusing_moments(seconds).map(moment => moment.number).sorted()
+  expect sheet.moments
+    == true_counts.confusing_moments(seconds).map(moment => moment.number).sorted()
 }
 
 test "a sheet serves after an editor or an e-mail has changed its line breaks and spaces" {
@@ -37,17 +38,17 @@ test "a sheet serves after an editor or an e-mail has changed its line breaks an
 }
 
 test "a sheet of over 100 minutes and over 10,000 birds serves" {
-  key = parse(made_up(List.filled(6100, Dives { entries: 2, false_dives: 1, passes: 3 }), [6050]))
-  expect key.moments == [6050]
-  expect key.totals
+  sheet = parse(made_up(List.filled(6100, Dives { entries: 2, false_dives: 1, passes: 3 }), [6050]))
+  expect sheet.moments == [6050]
+  expect sheet.totals
     == Totals { flock_size: 12_200, length: 6100, busiest: 2, false_dives: 6100, passes: 18_300 }
 }
 
 test "a sheet serves if its options end with its length" {
   plain = made_up(List.filled(75, Dives { entries: 1, false_dives: 0, passes: 0 }), [])
-  key = parse(plain.replace("--seed -7", "--seed -7 --length 1:15"))
-  expect key.options == "--birds 75 --chimney mill --difficulty expert --seed -7 --length 1:15"
-  expect key.totals == parse(plain).totals
+  sheet = parse(plain.replace("--seed -7", "--seed -7 --length 1:15"))
+  expect sheet.options == "--birds 75 --chimney mill --difficulty expert --seed -7 --length 1:15"
+  expect sheet.totals == parse(plain).totals
 }
 
 test "a sheet that's cut short anywhere is refused" {

@@ -1,10 +1,10 @@
-// The answer sheet, as plain text.
-import ./answers { Second }
+// Writes the answer sheet, as plain text.
 import ./flight { Flight, Setup }
 import ./timing { clock }
+import ./true_counts { Second }
 
-// The lines that are the same on every sheet. src/answer_key.stet reads a sheet by them, so it has
-// to go on accepting these words if they ever change.
+// The lines that are the same on every sheet. src/sheet_reader.stet reads a sheet by them, so it
+// has to go on accepting these words if they ever change.
 pub const title = "Roost counting practice: answer sheet"
 pub const moments_heading = "Most confusing moments"
 pub const table_heading = "Second by second. Inside and In air are as of the second's end."
@@ -16,7 +16,7 @@ pub const column_names: List<Text> = [
 pub fn text(played: Flight) -> Text {
   proved require played.is_over()
 
-  seconds = answers.seconds(played)
+  seconds = true_counts.seconds(played)
   var lines: List<Text> = [
     title,
     options(played.setup),
@@ -27,7 +27,7 @@ pub fn text(played: Flight) -> Text {
     moments_heading,
   ]
 
-  for index, moment in answers.confusing_moments(seconds) {
+  for index, moment in true_counts.confusing_moments(seconds) {
     lines.push(
       "{index + 1}. {clock(moment.number)}  {verdict(moment)}: {reasons(moment).join(", ")}."
     )
@@ -106,8 +106,8 @@ fn row(cells: [Text]) -> Text {
 test "a moment and its row say what happened in that second" {
   moment = Second {
     number: 72,
-    count: answers.Count { entries: 6, inside: 40, in_air: 60 },
-    distractions: answers.Distractions { false_dives: 1, passes: 2, bunched: 4 },
+    count: true_counts.Count { entries: 6, inside: 40, in_air: 60 },
+    distractions: true_counts.Distractions { false_dives: 1, passes: 2, bunched: 4 },
   }
 
   expect verdict(moment) == "9 reached the rim, 6 went in"

@@ -35,7 +35,7 @@ test "the moments are listed by rank, each with its own time and numbers" {
   played =
     flight.play(Setup { flock_size: 60, chimney: :house, difficulty: :hard, seed: 2 }, _ => {})
   var expected = "\nMost confusing moments\n"
-  for index, moment in answers.confusing_moments(answers.seconds(played)) {
+  for index, moment in true_counts.confusing_moments(true_counts.seconds(played)) {
     reached = Move.all.sum(move => played.dives(move, moment.number))
     expected.add("{index + 1}. {clock(moment.number)}  {reached} reached the rim, ")
     expected.add("{played.dives(:entry, moment.number)} went in: {reasons(moment).join(", ")}.\n")
@@ -46,10 +46,10 @@ test "the moments are listed by rank, each with its own time and numbers" {
 
 test "a moment's reasons are only those that it has" {
   (found, reason) = each(
-    (answers.Distractions { false_dives: 2, passes: 0, bunched: 0 }, "2 false dives"),
-    (answers.Distractions { false_dives: 0, passes: 1, bunched: 0 }, "1 pass behind"),
-    (answers.Distractions { false_dives: 0, passes: 0, bunched: 1 }, "1 bunched entry"),
+    (true_counts.Distractions { false_dives: 2, passes: 0, bunched: 0 }, "2 false dives"),
+    (true_counts.Distractions { false_dives: 0, passes: 1, bunched: 0 }, "1 pass behind"),
+    (true_counts.Distractions { false_dives: 0, passes: 0, bunched: 1 }, "1 bunched entry"),
   )
-  count = answers.Count { entries: 1, inside: 1, in_air: 9 }
+  count = true_counts.Count { entries: 1, inside: 1, in_air: 9 }
   expect reasons(Second { number: 7, count, distractions: found }) == [reason]
 }
