@@ -4,7 +4,7 @@ stet 55 sha384:26ddffcae810c9e652173bd82c143449b901fbec22662ef3d37be99e9c436ea6b
 limits src/main.stet
   may read $--counts, $--answers
   may edit $--out
-  only src/clip_folder, src/scoring may use files
+  only src/clip_folder, src/score_files may use files
 
 // A test script, which runs the built program and reads the clip that it saves.
 limits test/specks.stet

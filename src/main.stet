@@ -10,7 +10,7 @@ import ./flight { Setup }
 import ./length { Length }
 import ./picture { Resolution }
 import ./roost { FlockSize }
-import ./scoring
+import ./score_files
 import ./sheet_writer
 import ./timetable
 import ./timing { clock, frames_per_second }
@@ -96,7 +96,7 @@ fn run(options: Options) {
   claim if options.counts is not none { flight.play never called and clip_folder.save never called }
 
   if options.counts is some(counts) and options.answers is some(answers) {
-    scores = scoring.report(counts.path(), answers.path())
+    scores = score_files.report(counts.path(), answers.path())
     io.with_stdout(add => add(scores))
     return
   }

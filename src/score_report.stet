@@ -1,17 +1,17 @@
-// The volunteers' scores, as plain text.
+// Writes the volunteers' scores and the group's, as plain text.
 import ./counts { Counts }
-import ./group { Group, Median }
-import ./scores { Score, Tally, Worst }
+import ./group_scores { Group, Median }
 import ./sheet_reader { Sheet }
 import ./sheet_writer
 import ./timing { clock }
+import ./volunteer_scores { Score, Tally, Worst }
 
 pub fn text(counted: Counts, sheet: Sheet) -> Text {
   proved require counted.is_for(sheet.totals.length)
 
-  all = scores.closest_first(counted.volunteers, sheet)
+  all = volunteer_scores.closest_first(counted.volunteers, sheet)
   var lines: List<Text> = ["Roost counting practice: scores", sheet.options, "", sheet.headline, ""]
-  lines.append(group_lines(group.of(all, counted.times)))
+  lines.append(group_lines(group_scores.of(all, counted.times)))
   for score in all {
     lines.push("")
     lines.append(volunteer_lines(score, score.rank_among(all)))

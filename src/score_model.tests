@@ -1,6 +1,9 @@
 // Compares the whole report with a slow model's, which is written from the ticket's words alone.
 import sim
+import ./counts
 import ./sample_sheets { Dives, made_up }
+import ./score_report
+import ./sheet_reader
 
 // `readings` has one for each column, and none for a blank.
 data Counter { name: Text, readings: List<Int?> }

@@ -1,5 +1,5 @@
 // Works out how the volunteers did as a group.
-import ./scores { Score, Tally }
+import ./volunteer_scores { Score, Tally }
 
 // The median of some volunteers' counts. It's kept in half birds, since it may end in .5.
 pub data Median { counters: Size, halves: Int, truth: Int }
