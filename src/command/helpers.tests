@@ -7,15 +7,18 @@ import ../flight { Setup }
 pub const tiny_clip = "--birds 1 --size tiny --out clip"
 pub const tiny_setup = Setup { flock_size: 1, chimney: :school, difficulty: :medium, seed: 1 }
 
+// That clip lasts for 13 seconds.
+pub const tiny_frame_count = 13 * 25
+
 // Returns the numbers in each row of a sheet's table, after the time.
 pub fn table_rows(printed: Str) -> List<List<Int>> {
   (_, some(rows)) = printed.cut_text("In air\n") else panic("the sheet has a table")
   rows.lines().map(line => line.words().filter_map(word => word.to_int()))
 }
 
-pub fn frame_file(frame: Int) -> List<u8>? {
-  read_file_bytes("clip/frames/{frame.zero_pad(6)}.ppm")
-}
+pub fn frame_path(frame: Int) -> Path { "clip/frames/{frame.zero_pad(6)}.ppm" }
+
+pub fn frame_file(frame: Int) -> List<u8>? { read_file_bytes("{frame_path(frame)}") }
 
 // Returns whether the folder has exactly the frames that its answer sheet describes.
 pub fn is_whole_clip() -> Bool {
