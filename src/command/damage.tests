@@ -39,10 +39,11 @@ test "a run whose folder is replaced leaves the new folder's clip alone" with sc
   })
 }
 
-// What a trainer might do while a run is saving into `clip`. A finished clip is in `other`.
-type Meddling = remove | rename | replace | empty | replace_frames | swap_frames | remove_a_frame
+// What a trainer might do to `clip` or its frames' folder as a whole. A finished clip is in
+// `other`.
+type FolderDamage = remove | rename | replace | empty | replace_frames | swap_frames
 
-fn Meddling.apply(self) {
+fn FolderDamage.apply(self) {
   match self {
     :remove => io.remove_tree("clip")
     :rename => io.rename("clip", "moved")
@@ -61,12 +62,11 @@ fn Meddling.apply(self) {
       io.rename("other/frames", "clip/frames")
       io.remove_tree("other")
     }
-    :remove_a_frame => io.remove(frame_path(0))
   }
 }
 
 test "whatever is done to the folder during a run, any answers are beside their own frames" (
-  meddling: Meddling,
+  damage: FolderDamage,
   when: u16,
 ) with scenarios {
   set_time_limit(120s)
@@ -78,7 +78,7 @@ test "whatever is done to the folder during a run, any answers are beside their 
 
     (run, _) = run_paused(operation, () => {
       expect frame_file(0) is not none and frame_file(last_frame) is none
-      meddling.apply()
+      damage.apply()
     })
 
     var whole = List<List<(Text, List<u8>)>>()
@@ -88,15 +88,15 @@ test "whatever is done to the folder during a run, any answers are beside their 
     }
 
     expect whole.all(files => files == ours or files == theirs)
-    expect whole.has(theirs) == (meddling is not :replace_frames | :swap_frames)
+    expect whole.has(theirs) == (damage is not :replace_frames | :swap_frames)
     expect run.exit_code == if whole.has(ours) { 0 } else { 1 }
   })
 }
 
 // What another program might do to one frame.
-type Damage = remove | empty | cut_short | add_to | overwrite | replace | link | make_folder
+type FrameDamage = remove | empty | cut_short | add_to | overwrite | replace | link | make_folder
 
-fn Damage.apply(self, frame: Int) {
+fn FrameDamage.apply(self, frame: Int) {
   path = frame_path(frame)
   black = concat(["P6\n160 90\n255\n", List.filled(160 * 90 * 3, u8(0))])
   match self {
@@ -120,7 +120,13 @@ fn Damage.apply(self, frame: Int) {
 test "a run that loses an early, a middle or its last frame names it, and saves no answers"
     with scenarios {
   set_time_limit(120s)
-  (frame, newest) = each((1, early_frame), (200, late_frame), (last_frame, last_frame))
+  (frame, newest) = each(
+    (0, early_frame),
+    (0, late_frame),
+    (1, early_frame),
+    (200, late_frame),
+    (last_frame, last_frame),
+  )
   (path, operation) = (frame_path(frame), operation_after(newest))
   with_tool(() => {
     (run, _) = run_paused(operation, () => {
@@ -143,7 +149,7 @@ test "a run whose frames are emptied and overwritten names the earliest, and sav
   with_tool(() => {
     expect run_command(other_clip).exit_code == 0
     (run, _) = run_paused(operation, () => {
-      io.open_to_write(frame_path(50)).resize(0)
+      FrameDamage.empty.apply(50)
       for frame, name in io.list_names("other/frames").first_items(10) {
         io.open_to_write(frame_path(frame)).write_at(0, io.read("other/frames/{name}"))
       }
@@ -157,7 +163,7 @@ test "a run whose frames are emptied and overwritten names the earliest, and sav
 }
 
 // Damages frames that a run has saved so far, each given by how far it is from the newest.
-fn expect_damage_caught(operation: Int, damages: [(Damage, Int)]) {
+fn expect_damage_caught(operation: Int, damages: [(FrameDamage, Int)]) {
   (run, earliest) = run_paused(operation, () => {
     _ = tasks.sleep(1s)  // The disk's clock moves on.
     saved = List
@@ -176,8 +182,8 @@ fn expect_damage_caught(operation: Int, damages: [(Damage, Int)]) {
 
 test "whatever is done to whichever frames, the earliest is named and no answers are saved" (
   when: u16,
-  first: (Damage, u8),
-  others: List<(Damage, u8)>,
+  first: (FrameDamage, u8),
+  others: List<(FrameDamage, u8)>,
 ) with scenarios {
   set_time_limit(120s)
   operation = mid_clip(when)
@@ -188,7 +194,7 @@ test "whatever is done to whichever frames, the earliest is named and no answers
 test "a frame that's changed as soon as it has its name is caught too" with scenarios {
   set_time_limit(120s)
   operation = each(operation_after(early_frame)..operation_after(early_frame + 4))
-  with_tool(() => expect_damage_caught(operation, [(each(Damage.overwrite, :replace), 0)]))
+  with_tool(() => expect_damage_caught(operation, [(each(FrameDamage.overwrite, :replace), 0)]))
 }
 
 test "no answers are saved beside the end of a longer clip" with scenarios {
