@@ -1,4 +1,5 @@
-// Saves a clip: its frames, and then its answer sheet.
+// Saves a clip: its frames, and then its answer sheet. One part asks for room on the disk before
+// the frames, and the other checks them before the answers.
 import cores
 import file_details
 import io
@@ -10,44 +11,10 @@ import ./picture { Resolution }
 import ./poster
 import ./sheet_writer
 
+part disk_space, frame_check
+
 // This many frames are drawn and saved side by side.
 const batch_size = 32
-
-// Sizes are shown in tenths of a gigabyte, which have this many bytes.
-const tenth_bytes = 100_000_000
-
-// A clip whose frames need more bytes than its disk has free.
-pub data NoRoom { length: Length, needed: Int, free: Int }
-
-// The free space is rounded down, so that it never seems to be enough.
-pub NoRoom is Shown {
-  fn text(self) -> LogLine {
-    (needed, free) = (gigabytes(@needed.ceil_div(tenth_bytes)), gigabytes(@free / tenth_bytes))
-    system.unquoted_line(
-      "{@length} of frames need about {needed}, but only {free} is free on the disk"
-    )
-  }
-}
-
-fn gigabytes(tenths: Int) -> Text { "{tenths / 10}.{tenths % 10} GB" }
-
-// What shows that a file has changed. Its inode is left out, since on some disks, such as a FAT
-// memory stick, that can change by itself.
-data Stamp { size: Int, modified: FileTime }
-
-fn Stamp.of(stat: io.Stat) -> Stamp { Stamp { size: stat.size, modified: stat.modified } }
-
-// A flight, and the stamp that each of its frames was saved with.
-data Film { played: Flight, stamps: List<Stamp> }
-
-// A file that would be played as one of the clip's frames, and isn't what was saved.
-pub data WrongFrame { path: Text }
-
-pub WrongFrame is Shown {
-  fn text(self) -> LogLine {
-    "{@path}: it isn't a frame that this run saved, or it has changed"
-  }
-}
 
 // Saves a clip in a folder that's new or empty, and returns how many frames it has. Frames left
 // from another clip would be played as part of this one, and make its answers wrong.
@@ -95,16 +62,8 @@ pub fn save(path: Path, setup: Setup, resolution: Resolution) -> Int {
   film.stamps.size
 }
 
-// Says how large the frames will be, or fails if the folder's disk has no room for them. A disk
-// that can't tell is taken to have room.
-fn announce_or_refuse(folder: io.Folder, length: Length, resolution: Resolution) {
-  needed = length.frames() * resolution.ppm_size()
-  if Disk.free_space(folder.handle) is :ok(free) and needed > free {
-    fail NoRoom { length, needed, free }
-  }
-
-  io.print_error("Saving {length} of frames, about {gigabytes(needed.ceil_div(tenth_bytes))}.")
-}
+// A flight, and the stamp that each of its frames was saved with.
+data Film { played: Flight, stamps: List<Stamp> }
 
 fn save_frames(folder: io.Folder, setup: Setup, resolution: Resolution) -> Film {
   claim if succeeds {
@@ -157,49 +116,6 @@ fn save_frame(folder: io.Folder, name: Str, ppm: [u8]) -> Stamp {
 }
 
 fn frame_name(frame: Int) -> Text { "{frame.zero_pad(6)}.ppm" }
-
-// Returns the frame that a file with this name would be played as.
-fn frame_named(name: Str) -> Int? {
-  frame = try (try name.strip_suffix(".ppm")).parse_digits(10)
-  if name == frame_name(frame) { frame } else { none }
-}
-
-// Fails for the earliest frame that has been moved, removed or changed since it was saved, or that
-// isn't one of this clip's.
-fn check_frames(folder: io.Folder, frames: io.Folder, stamps: [Stamp]) {
-  // No frame goes unchecked, however long the clip is.
-  claim if succeeds {
-    last io.Folder.list(listed, below) returned found
-      and identical(listed, frames)
-      and below == ""
-      and every frame, stamp in stamps {
-        any file in found {
-          file.name == frame_name(frame)
-            and file.stat.size == stamp.size
-            and file.stat.modified == stamp.modified
-        }
-      }
-  }
-
-  is_in_place = folder.stat("frames") is some(named)
-    and frames.stat() is some(held)
-    and named.is_same_file(held)
-  if not is_in_place { fail folder.error("frames", :changed) }
-
-  files = frames.list()
-  by_name = Map.of(files, file => (file.name, Stamp.of(file.stat)))
-  for frame, stamp in stamps {
-    name = frame_name(frame)
-    now = by_name.get(name) else fail frames.error(name, :missing)
-    if now != stamp { fail WrongFrame { path: frames.name_of(name) } }
-  }
-
-  for file in files {
-    if frame_named(file.name) is some(frame) and frame >= stamps.size {
-      fail WrongFrame { path: frames.name_of(file.name) }
-    }
-  }
-}
 
 fn save_answers(folder: io.Folder, played: Flight) {
   proved require played.is_over()
