@@ -204,7 +204,7 @@ fn Flight.advance(edit self) {
   @waited += 1
 
   // A cue that can't be played yet holds up the rest, and is tried again in the next frame.
-  while @cues.last() is some(cue) and @waited >= cue.wait and @release(cue.move) {
+  while @cues.last() is some(cue) and @waited >= cue.wait_frames and @release(cue.move) {
     _ = @cues.pop()
     @waited = 0
   }

@@ -78,7 +78,7 @@ test "the most birds that fit in a length all go in, and no dive is held up" {
   cues = Flight(setup).cues.reversed()
   var at_rim = approach_frames
   for index, route in play(setup, _ => {}).routes {
-    at_rim += cues[index].wait
+    at_rim += cues[index].wait_frames
     expect route.at_rim == at_rim and route.move == cues[index].move
   }
 }
@@ -112,7 +112,7 @@ test "the script is flown in order, and no dive comes early" (small: SmallSetup)
 
   var previous = approach_frames
   for index, route in routes {
-    expect route.at_rim - previous >= cues[index].wait
+    expect route.at_rim - previous >= cues[index].wait_frames
     previous = route.at_rim
   }
 }

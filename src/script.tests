@@ -10,18 +10,19 @@ test "even one bird makes both feints, and its entry comes last" (
   cues = script_for(each(1, 2, 7, 300), difficulty, seed)
   expect cues.any(cue => cue.move is :false_dive) and cues.any(cue => cue.move is :pass_behind)
   expect cues.last()?.move == :entry
-  expect cues.all(cue => cue.wait >= 0)
+  expect cues.all(cue => cue.wait_frames >= 0)
 }
 
 test "birds go in by several bursts" (difficulty: Difficulty, seed: Int) {
-  lulls = script_for(each(20, 500), difficulty, seed)[1..].count(cue => cue.wait >= 20)
+  lulls = script_for(each(20, 500), difficulty, seed)[1..].count(cue => cue.wait_frames >= 20)
   expect lulls >= 1
 }
 
 test "a harder script is quicker, and has more feints" (seed: Int) {
   scripts = Difficulty.all.map(difficulty => script_for(1000, difficulty, seed))
   for index in 1..scripts.size {
-    expect scripts[index].sum(cue => cue.wait) < scripts[index - 1].sum(cue => cue.wait)
+    expect scripts[index].sum(cue => cue.wait_frames)
+      < scripts[index - 1].sum(cue => cue.wait_frames)
     expect scripts[index].size > scripts[index - 1].size
   }
 }
@@ -37,9 +38,9 @@ test "a burst has README.md's rates of false dives and passes, rounded up" {
 
   // The feints are mixed in among the entries, and pacing keeps them all.
   expect moves[..entries / 2].any(move => move is not :entry)
-  expect paced(moves, 2, difficulty, edit rng, 25).map(cue => cue.move) == moves
+  expect paced(moves, 2, difficulty, edit rng).map(step => step.move) == moves
 }
 
 test "the flock has five seconds to gather" (difficulty: Difficulty, seed: Int) {
-  expect script_for(each(1, 300), difficulty, seed)[0].wait == 125
+  expect script_for(each(1, 300), difficulty, seed)[0].wait_frames == 125
 }

@@ -4,7 +4,7 @@ import random { Rng }
 import ./difficulty { Difficulty }
 import ./length { Length }
 import ./roost { FlockSize, Move }
-import ./script { Cue, gathering_seconds, has_rate }
+import ./script { Cue, Step, gathering_seconds, has_rate, moves_in }
 import ./timing { approach_frames, frames_per_second, recovery_frames }
 
 const first_start = gathering_seconds * frames_per_second
@@ -14,10 +14,6 @@ pub const frame_limit = 2
 
 // A feint keeps a bird out of the funnel for this long.
 const feint_frames = approach_frames + recovery_frames
-
-// The script is written in finer steps than frames. Otherwise, moves that shared a frame would
-// still set off together, however far it was drawn out.
-const ticks_per_second = 1000
 
 // A move, and the frame in which a bird sets off on it.
 data Start { frame: Int, move: Move }
@@ -50,29 +46,31 @@ pub fn write(
 
   // The birds make the same moves as in a clip of any other length.
   claim result.count(cue => cue.move is :entry) == flock_size
-  claim has_rate(result, :false_dive, difficulty.false_dives, flock_size)
-  claim has_rate(result, :pass_behind, difficulty.passes, flock_size)
+  claim has_rate(result.count(cue => cue.move is :false_dive), difficulty.false_dives, flock_size)
+  claim has_rate(result.count(cue => cue.move is :pass_behind), difficulty.passes, flock_size)
 
   // The script ends a little early, since its last entry may have to wait for a feint to be over.
-  cues = script.write(flock_size, difficulty, edit rng, ticks_per_second)
-  turns = feints_first(scaled(cues, last_start(length) - feint_frames))
+  steps = script.draft(flock_size, difficulty, edit rng)
+  turns = feints_first(scaled(steps, last_start(length) - feint_frames))
   in_order(allowed(turns, flock_size, difficulty, length))
 }
 
-// Spreads a script evenly, from the end of the gathering to the frame `end`.
-fn scaled(cues: [Cue], end: Int) -> List<Start> {
+// Spreads a script evenly, from the end of the gathering to the frame `end`. This goes by
+// milliseconds, or moves that shared a frame would set off together however far it was drawn out.
+fn scaled(steps: [Step], end: Int) -> List<Start> {
   proved require end >= first_start
   claim every move: Move {
-    result.count(start => start.move == move) == cues.count(cue => cue.move == move)
+    result.count(start => start.move == move) == moves_in(steps, move)
   }
 
   claim every start in result { start.frame >= first_start }
 
-  span = cues[1..].sum(cue => cue.wait)
-  var starts = List<Start>(), ticks = 0
-  for index, cue in cues {
-    if index > 0 { ticks += cue.wait }
-    starts.push(Start { frame: first_start + (end - first_start) * ticks / span, move: cue.move })
+  span_ms = steps[1..].sum(step => step.wait_ms())
+  var starts = List<Start>(), elapsed_ms = 0
+  for index, step in steps {
+    if index > 0 { elapsed_ms += step.wait_ms() }
+    frame = first_start + (end - first_start) * elapsed_ms / span_ms
+    starts.push(Start { frame, move: step.move })
   }
 
   starts
@@ -221,7 +219,7 @@ fn in_order(starts: [Start]) -> List<Cue> {
       cues.count(cue => cue.move == move) == sorted[..index].count(each => each.move == move)
     }
 
-    cues.push(Cue { wait: start.frame - previous, move: start.move })
+    cues.push(Cue { wait_frames: start.frame - previous, move: start.move })
     previous = start.frame
   }
 

@@ -17,7 +17,7 @@ fn usual_script(flock_size: FlockSize, difficulty: Difficulty, seed: Int) -> Lis
 fn frames_of(cues: [Cue], move: Move) -> List<Int> {
   var frames = List<Int>(), frame = 0
   for cue in cues {
-    frame += cue.wait
+    frame += cue.wait_frames
     if cue.move == move { frames.push(frame) }
   }
 
@@ -32,11 +32,11 @@ fn expect_playable(flock_size: FlockSize, difficulty: Difficulty, seconds: Int, 
     expect frames_of(cues, move).size == frames_of(usual, move).size
   }
 
-  expect cues[0].wait == 125 and cues.all(cue => cue.wait >= 0)
+  expect cues[0].wait_frames == 125 and cues.all(cue => cue.wait_frames >= 0)
 
   var frame = 0, at_rim = List<Int>(), returns = List<Int>()
   for cue in cues {
-    frame += cue.wait
+    frame += cue.wait_frames
     returns.retain(back => back > frame)
     expect at_rim.size + returns.size < flock_size  // A bird is free.
     if cue.move is :entry { at_rim.push(frame + 35) } else { returns.push(frame + 63) }
@@ -93,7 +93,7 @@ test "the bursts and the lulls keep their places, whether they're drawn out or p
   seed: Int,
 ) {
   usual = usual_script(1000, difficulty, seed)
-  seconds = usual.sum(cue => cue.wait) / 25 * each(90, 150, 700) / 100 + 5
+  seconds = usual.sum(cue => cue.wait_frames) / 25 * each(90, 150, 700) / 100 + 5
   expected = progress(usual)
   for index, part in progress(timetable_for(1000, difficulty, seconds, seed)) {
     expect (part - expected[index]).abs() < 0.05
