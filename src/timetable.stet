@@ -9,6 +9,9 @@ import ./timing { approach_frames, frames_per_second, recovery_frames }
 
 const first_start = gathering_seconds * frames_per_second
 
+// A clip ends with this much empty sky.
+const empty_seconds = 1
+
 // The most birds that go in during one frame. More are drawn as one bar that nobody could count.
 pub const frame_limit = 2
 
@@ -23,7 +26,9 @@ data Start { frame: Int, move: Move }
 pub fn shortest(flock_size: FlockSize, difficulty: Difficulty) -> Int {
   claim result == flock_size.ceil_div(difficulty.entry_limit) + 7
 
-  (earliest_entry(flock_size - 1, difficulty) + approach_frames) / frames_per_second + 2
+  last_at_rim = earliest_entry(flock_size - 1, difficulty) + approach_frames
+  seconds_with_birds = last_at_rim / frames_per_second + 1  // Seconds are numbered from 0.
+  seconds_with_birds + empty_seconds
 }
 
 // The first frame in which a bird could set off to go in, after this many others.
@@ -33,7 +38,10 @@ fn earliest_entry(earlier: Int, difficulty: Difficulty) -> Int {
 }
 
 // The last frame in which a bird can set off to go in, and leave the final second empty.
-fn last_start(length: Length) -> Int { length.frames() - frames_per_second - 1 - approach_frames }
+fn last_start(length: Length) -> Int {
+  last_at_rim = length.frames() - empty_seconds * frames_per_second - 1
+  last_at_rim - approach_frames
+}
 
 // Returns the flock's script, timed to fill the length.
 pub fn write(
@@ -49,10 +57,12 @@ pub fn write(
   claim has_rate(result.count(cue => cue.move is :false_dive), difficulty.false_dives, flock_size)
   claim has_rate(result.count(cue => cue.move is :pass_behind), difficulty.passes, flock_size)
 
-  // The script ends a little early, since its last entry may have to wait for a feint to be over.
   steps = script.draft(flock_size, difficulty, edit rng)
-  turns = feints_first(scaled(steps, last_start(length) - feint_frames))
-  in_order(allowed(turns, flock_size, difficulty, length))
+
+  // The script ends a little early, since its last entry may have to wait for a feint to be over.
+  wanted = scaled(steps, last_start(length) - feint_frames)
+  turns = with_opening_move(feints_first(wanted), flock_size)
+  in_order(shifted_to_fit(turns, flock_size, difficulty, length))
 }
 
 // Spreads a script evenly, from the end of the gathering to the frame `end`. This goes by
@@ -80,6 +90,9 @@ spec fn ends_with_entries(starts: [Start], entries: Int) -> Bool {
   every at, start in starts { (start.move is :entry) == (at >= starts.size - entries) }
 }
 
+// Lists the moves as turns, with the feints and then the entries. The birds take those in rotation,
+// so a bird's next turn is a flock's size further on, and its last is an entry. That only makes
+// sure of a free bird. The Flight chooses which one goes.
 fn feints_first(starts: [Start]) -> List<Start> {
   claim ends_with_entries(result, starts.count(start => start.move == :entry))
   claim every start in result { starts.has(start) }
@@ -95,15 +108,47 @@ fn feints_first(starts: [Start]) -> List<Start> {
   starts.filter(start => start.move is not :entry) + starts.filter(start => start.move is :entry)
 }
 
+// Makes sure that some move sets off as soon as the flock has gathered. The script's first move
+// does, but if every bird has a feint to make, all the entries have to wait. So a feint opens then.
+fn with_opening_move(take turns: List<Start>, flock_size: FlockSize) -> List<Start> {
+  proved require ends_with_entries(turns, flock_size)
+  proved require every turn in turns { turn.frame >= first_start }
+  claim result.size == (old turns).size and ends_with_entries(result, flock_size)
+  claim every turn in result { turn.frame >= first_start }
+  claim every move: Move {
+    result.count(start => start.move == move) == (old turns).count(start => start.move == move)
+  }
+
+  feints = turns.size - flock_size
+  if feints >= flock_size { turns[0].frame = first_start }
+  turns
+}
+
 // Whether there are no more feints than a script for this flock has.
 spec fn are_few(feints: Int, flock_size: Int, difficulty: Difficulty) -> Bool {
   0 <= 100 * feints < (difficulty.false_dives + difficulty.passes) * flock_size + 200
 }
 
-// Returns each move as near as it can be to when it's wanted. `turns` has the feints and then the
-// entries. The birds take those in rotation, so a bird's next turn is a flock's size further on,
-// and its last is an entry. That only makes sure of a free bird. The Flight chooses which one goes.
-fn allowed(
+// Whether each turn is far enough from those before it, given that the first `feints` are feints:
+// - A bird is back from a feint before its next turn.
+// - An entry is at least a second after the one that's an entry limit before it.
+// - No three entries share a frame.
+spec fn are_spaced(
+  turns: [Start],
+  feints: Size,
+  flock_size: FlockSize,
+  difficulty: Difficulty,
+) -> Bool {
+  limit = difficulty.entry_limit
+  (every at in flock_size..turns.size {
+    turns[at].frame >= turns[at - flock_size].frame + approach_frames + recovery_frames
+  })
+    and (every at in feints + limit..turns.size { turns[at].frame >= turns[at - limit].frame + 25 })
+    and (every at in feints + 2..turns.size { turns[at].frame > turns[at - 2].frame })
+}
+
+// Returns each turn as near to when it's wanted as its deadline and the turns before it allow.
+fn shifted_to_fit(
   turns: [Start],
   flock_size: FlockSize,
   difficulty: Difficulty,
@@ -123,26 +168,14 @@ fn allowed(
     5 * 25 <= start.frame and start.frame + approach_frames < 25 * (length.seconds - 1)
   }
 
-  // A bird is back from a feint before its next turn.
-  claim every turn in flock_size..result.size {
-    result[turn].frame >= result[turn - flock_size].frame + approach_frames + recovery_frames
-  }
-
-  // An entry is at least a second after the one that's an entry limit before it.
-  claim every turn in result.size - flock_size + difficulty.entry_limit..result.size {
-    result[turn].frame >= result[turn - difficulty.entry_limit].frame + 25
-  }
-
-  // No three entries share a frame.
-  claim every turn in result.size - flock_size + 2..result.size {
-    result[turn].frame > result[turn - 2].frame
-  }
+  claim are_spaced(result, result.size - flock_size, flock_size, difficulty)
 
   feints = turns.size - flock_size
-  limit = difficulty.entry_limit
   var starts = List<Start>()
   for turn, wanted in turns {
     invariant starts.size == turn
+    invariant every at, start in starts { start.move == turns[at].move }
+    invariant are_spaced(starts, feints, flock_size, difficulty)
     invariant every at, start in starts {
       first_start <= start.frame <= deadline(turns.size - 1 - at, flock_size, difficulty, length)
         and start.frame <= last_start(length)
@@ -150,24 +183,34 @@ fn allowed(
 
     later = turns.size - 1 - turn
     proof deadlines_can_be_met(later, feints, flock_size, difficulty, length)
-    var frame = min(wanted.frame, deadline(later, flock_size, difficulty, length))
-
-    // If every bird makes a feint, no entry can open the clip, so a feint does.
-    if turn == 0 and feints >= flock_size { frame = first_start }
-    if turn >= flock_size {
-      frame = max(frame, starts[turn - flock_size].frame + feint_frames)
-    }
-
-    if turn >= feints + limit {
-      frame = max(frame, starts[turn - limit].frame + frames_per_second)
-    }
-
-    if turn >= feints + frame_limit { frame = max(frame, starts[turn - frame_limit].frame + 1) }
-
+    in_time = min(wanted.frame, deadline(later, flock_size, difficulty, length))
+    frame = max(in_time, soonest_after(starts, feints, flock_size, difficulty))
     starts.push(Start { frame, move: wanted.move })
   }
 
   starts
+}
+
+// Returns the first frame for the turn that follows these. Its bird has to be back from any feint,
+// and an entry has to keep to the limits for a second and for a frame.
+fn soonest_after(
+  earlier: [Start],
+  feints: Size,
+  flock_size: FlockSize,
+  difficulty: Difficulty,
+) -> Int {
+  (turn, limit) = (earlier.size, difficulty.entry_limit)
+  var frame = first_start
+  if turn >= flock_size {
+    frame = max(frame, earlier[turn - flock_size].frame + feint_frames)
+  }
+
+  if turn >= feints + limit {
+    frame = max(frame, earlier[turn - limit].frame + frames_per_second)
+  }
+
+  if turn >= feints + frame_limit { frame = max(frame, earlier[turn - frame_limit].frame + 1) }
+  frame
 }
 
 // Returns a frame for a turn that still leaves time for the `later` turns after it. By these
