@@ -53,7 +53,7 @@ pub type Flight {
   rng: Rng,
 }
   claim @roost.flock_size == @setup.flock_size and @roost.difficulty == @setup.difficulty
-  claim if @setup.length is not none { @roost.frame_limit == timetable.frame_limit }
+  claim if @setup.length is not none { @roost.volley_limit == timetable.largest_volley }
   claim @birds.size == @setup.flock_size
 
   // Each bird that the Roost has diving or inside was sent on a route that says the same.
@@ -163,16 +163,18 @@ pub fn play<E>(setup: Setup, watch: fn(Flight) fails E) -> Flight {
 fn Flight.new(setup: Setup) -> Flight {
   claim result.setup == setup
 
+  (flock_size, difficulty) = (setup.flock_size, setup.difficulty)
   var rng = random.new(setup.seed)
-  birds = List.filled_by(setup.flock_size, _ => Bird.arriving(setup.flock_size, edit rng))
-  in_order = match setup.length {
-    some(length) => timetable.write(setup.flock_size, setup.difficulty, length, edit rng)
-    none => script.write(setup.flock_size, setup.difficulty, edit rng)
+  birds = List.filled_by(flock_size, _ => Bird.arriving(flock_size, edit rng))
+  (in_order, roost) = match setup.length {
+    some(length) => (
+      timetable.write(flock_size, difficulty, length, edit rng),
+      Roost(flock_size, difficulty, volley_limit: timetable.largest_volley),
+    )
+    none => (script.write(flock_size, difficulty, edit rng), Roost(flock_size, difficulty))
   }
 
   cues = in_order.reversed()
-  frame_limit: Size? = if setup.length is none { none } else { timetable.frame_limit }
-  roost = Roost(setup.flock_size, setup.difficulty, frame_limit)
   Flight { setup, roost, routes: [], birds, latest_route: Map(), cues, waited: 0, rng }
 }
 

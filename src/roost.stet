@@ -33,7 +33,7 @@ fn Activity.at_frame(self, frame: Int) -> Activity {
 pub type Roost {
   pub readonly flock_size: FlockSize,
   pub readonly difficulty: Difficulty,
-  pub readonly frame_limit: Size?,  // The most birds that may go in during one frame.
+  pub readonly volley_limit: Size?,  // The most birds that may go in during one frame.
   pub readonly frame: Int,
   pub readonly birds: List<Activity>,
 }
@@ -54,7 +54,7 @@ pub type Roost {
     @birds.count(bird => enters_in_second(bird, start)) <= @difficulty.entry_limit
   }
 
-  claim if @frame_limit is some(limit) {
+  claim if @volley_limit is some(limit) {
     every frame: Int { @birds.count(bird => bird.enters_at(frame)) <= limit }
   }
 
@@ -62,7 +62,7 @@ pub type Roost {
   claim every method {
     @flock_size == old @flock_size
       and @difficulty == old @difficulty
-      and @frame_limit == old @frame_limit
+      and @volley_limit == old @volley_limit
       and every id, was in old @birds {
         match was {
           :circling | :feinting(_) => @birds[id] is not :inside(_)
@@ -75,14 +75,14 @@ pub type Roost {
 pub fn Roost.new(
   flock_size: FlockSize,
   difficulty: Difficulty,
-  frame_limit: Size? = none,
+  volley_limit: Size? = none,
 ) -> Roost {
   claim result.flock_size == flock_size and result.difficulty == difficulty
-  claim result.frame_limit == frame_limit
+  claim result.volley_limit == volley_limit
   claim result.birds.all(bird => bird is :circling)
 
   birds = List.filled(flock_size, Activity.circling)
-  Roost { flock_size, difficulty, frame_limit, frame: 0, birds }
+  Roost { flock_size, difficulty, volley_limit, frame: 0, birds }
 }
 
 pub fn Roost.inside(self) -> Size { @birds.count(bird => bird is :inside(_)) }
@@ -96,13 +96,19 @@ pub fn Roost.in_air(self) -> Size {
 // Returns whether one more bird may set off now to go in.
 fn Roost.has_room(self) -> Bool {
   arrival = @frame + approach_frames
-  if @frame_limit is some(limit) and @birds.count(bird => bird.enters_at(arrival)) >= limit {
-    return false
-  }
+  @has_room_in_second(arrival) and @has_room_in_frame(arrival)
+}
 
+// The second is the one that ends with this frame.
+fn Roost.has_room_in_second(self, arrival: Int) -> Bool {
   too_old = arrival - frames_per_second
   recent = @birds.count(bird => bird is :entering(frame) | :inside(frame) and frame > too_old)
   recent < @difficulty.entry_limit
+}
+
+fn Roost.has_room_in_frame(self, arrival: Int) -> Bool {
+  limit = @volley_limit else return true
+  @birds.count(bird => bird.enters_at(arrival)) < limit
 }
 
 // Sends a circling bird toward the chimney. Returns false, and changes nothing, for an entry that

@@ -37,7 +37,7 @@ test "a full second holds back entries for exactly a second, even across a tick 
 }
 
 test "a full frame holds back entries until the next, and feints don't fill it" {
-  var roost = Roost(5, :expert, frame_limit: 2)
+  var roost = Roost(5, :expert, volley_limit: 2)
   expect roost.release(0, :false_dive) and roost.release(1, :entry) and roost.release(2, :entry)
   expect not roost.release(3, :entry) and roost.release(4, :pass_behind)
   roost.advance()

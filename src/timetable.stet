@@ -12,8 +12,9 @@ const first_start = gathering_seconds * frames_per_second
 // A clip ends with this much empty sky.
 const empty_seconds = 1
 
-// The most birds that go in during one frame. More are drawn as one bar that nobody could count.
-pub const frame_limit = 2
+// A volley is the birds that go in during one frame. Any more would be drawn as one bar that nobody
+// could count.
+pub const largest_volley = 2
 
 // A feint keeps a bird out of the funnel for this long.
 const feint_frames = approach_frames + recovery_frames
@@ -34,7 +35,7 @@ pub fn shortest(flock_size: FlockSize, difficulty: Difficulty) -> Int {
 // The first frame in which a bird could set off to go in, after this many others.
 fn earliest_entry(earlier: Int, difficulty: Difficulty) -> Int {
   (seconds, in_same_second) = (earlier / difficulty.entry_limit, earlier % difficulty.entry_limit)
-  first_start + seconds * frames_per_second + in_same_second / frame_limit
+  first_start + seconds * frames_per_second + in_same_second / largest_volley
 }
 
 // The last frame in which a bird can set off to go in, and leave the final second empty.
@@ -209,7 +210,10 @@ fn soonest_after(
     frame = max(frame, earlier[turn - limit].frame + frames_per_second)
   }
 
-  if turn >= feints + frame_limit { frame = max(frame, earlier[turn - frame_limit].frame + 1) }
+  if turn >= feints + largest_volley {
+    frame = max(frame, earlier[turn - largest_volley].frame + 1)
+  }
+
   frame
 }
 
@@ -245,8 +249,8 @@ proof fn deadlines_can_be_met(
     deadline(later + limit, flock_size, difficulty, length) + frames_per_second <= due
   }
 
-  claim if later + frame_limit < flock_size {
-    deadline(later + frame_limit, flock_size, difficulty, length) < due
+  claim if later + largest_volley < flock_size {
+    deadline(later + largest_volley, flock_size, difficulty, length) < due
   }
 }
 
