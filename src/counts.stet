@@ -1,6 +1,5 @@
-// Reads the volunteers' counts from a spreadsheet's CSV.
-import csv
-import unicode
+// The volunteers' counts, and the rules for their heading and for each volunteer's row.
+import ./csv_rows { BadCsv, Row, Rows, is_line_break }
 import ./timing { clock, parse_short_clock }
 
 // What a clicker can show.
@@ -35,24 +34,13 @@ pub spec fn Counts.is_for(self, length: Int) -> Bool {
     and every volunteer in @volunteers { volunteer.last_reading().time == length }
 }
 
-pub data BadCounts { line: Int?, reason: Text }
-
-pub fn BadCounts.message(self) -> Text {
-  if @line is some(line) { "line {line}: {@reason}" } else { @reason }
-}
-
-// A row that has something in it, with the spaces around each cell's text dropped.
-data Row { line: Int, cells: List<Text> }
-
-fn Row.error(self, reason: Str) -> BadCounts { BadCounts { line: @line, reason } }
-
 // Reads the counts for a clip of `length` seconds.
 pub fn parse(contents: [u8], length: Size) -> Counts {
   proved require length > 0
   claim if succeeds { result.is_for(length) }
 
   var rows = Rows.new(contents)
-  heading = rows.next() else fail BadCounts { line: none, reason: "there's no heading" }
+  heading = rows.next() else fail BadCsv { line: none, reason: "there's no heading" }
   times = times_in(heading, length)
 
   var volunteers = List<Volunteer>(), names = Set<Text>()
@@ -64,7 +52,7 @@ pub fn parse(contents: [u8], length: Size) -> Counts {
   }
 
   if volunteers.is_empty() {
-    fail BadCounts { line: none, reason: "there are no volunteers" }
+    fail BadCsv { line: none, reason: "there are no volunteers" }
   }
 
   Counts { times, volunteers }
@@ -146,69 +134,5 @@ fn volunteer_in(row: Row, times: [Size]) -> Volunteer {
 
 fn clicks_in(cell: Str) -> Clicks? { Clicks.of(try cell.parse_digits(10)) }
 
-fn is_line_break(c: Char) -> Bool { c is '\n'..='\r' | '\u{85}' | '\u{2028}' | '\u{2029}' }
-
 // A tab isn't counted, since it's a space.
 fn is_control(c: Char) -> Bool { c is '\u{0}'..='\u{1f}' | '\u{7f}'..='\u{9f}' and c != '\t' }
-
-// Whether this is one of the spaces that are dropped around a cell's text.
-fn is_padding(c: Char) -> Bool { c.is_space() and not is_line_break(c) }
-
-fn without_spaces(cell: Str) -> Text { unicode.trim_where(cell, is_padding) }
-
-// The CSV reader only drops ASCII's spaces around a quoted cell, so this puts one of those in place
-// of any others there. Leaving them out instead would make one cell of `"a" "b"`.
-fn with_plain_spaces(line: Str, starts_in_quotes: Bool) -> Text {
-  var plain = "", spaces = "", is_in_quotes = starts_in_quotes
-  for c in line.chars {
-    if is_padding(c) and not is_in_quotes {
-      spaces.push_char(c)
-      continue
-    }
-
-    is_beside_quote = c == '"' or plain.ends_with("\"")
-    if is_beside_quote and not spaces.is_empty() { plain.push(' ') } else { plain.add(spaces) }
-    spaces.clear()
-    plain.push_char(c)
-    if c == '"' { is_in_quotes = not is_in_quotes }
-  }
-
-  plain  // Any spaces that are left over come after the last cell.
-}
-
-// Gives one row at a time, so that a fault in the CSV can't hide a bad row before it.
-type Rows { lines: List<[u8]>, at: Size, reader: csv.LineReader }
-
-fn Rows.new(contents: [u8]) -> Rows {
-  options = csv.Options {
-    leniency: csv.Leniency { trim_around_quotes: true },
-    max_row_bytes: Size.largest(),
-  }
-
-  Rows { lines: contents.split_inclusive('\n'), at: 0, reader: csv.line_reader_with(options) }
-}
-
-fn Rows.next(edit self) -> Row? {
-  while @at < @lines.size {
-    line = @lines[@at]
-    step = if not line.is_ascii() and line.utf8() is some(text) {
-      @reader.add_line(with_plain_spaces(text, @reader.is_mid_row()))
-    } else {
-      @reader.add_line(line)
-    }
-
-    @at += 1
-    if step is :invalid(kind) { fail @error(kind) }
-    if step is :need_input { continue }
-
-    cells = @reader.row.map(cell => without_spaces(cell))
-    if cells.any(cell => not cell.is_empty()) { return Row { line: @reader.line, cells } }
-  }
-
-  if @reader.end() is :invalid(kind) { fail @error(kind) }
-  none
-}
-
-fn Rows.error(self, kind: csv.ErrorKind) -> BadCounts {
-  BadCounts { line: @reader.line, reason: "{kind.message()}" }
-}
