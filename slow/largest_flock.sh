@@ -9,11 +9,5 @@ trap 'rm -r "$clip"' EXIT
 "$PROGRAM" --birds 10000 --difficulty expert --size tiny --out "$clip"
 grep -q '^True count: 10,000 swifts' "$clip/answers.txt"
 grep -q '>True count: 10,000 swifts' "$clip/answers.svg"
-awk -v frames="$(ls "$clip/frames" | wc -l)" '
-  $1 ~ /^[0-9]+:[0-9][0-9]$/ {
-    seconds += 1
-    total += $2
-    if ($2 > 25 || $5 != total || $5 + $6 != 10000) { print "wrong row: " $0; wrong = 1 }
-  }
-  END { exit wrong || total != 10000 || frames != 25 * seconds }
-' "$clip/answers.txt"
+awk -v birds=10000 -v limit=25 -v frames="$(ls "$clip/frames" | wc -l)" \
+  -f "$(dirname "$0")/../test/check_sheet.awk" "$clip/answers.txt"

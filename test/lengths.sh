@@ -7,15 +7,8 @@ set -eu
 check() {
   length=$(printf '%d:%02d' $(($4 / 60)) $(($4 % 60)))
   "$PROGRAM" --birds "$1" --difficulty "$2" --length "$length" > sheet
-  awk -v birds="$1" -v limit="$3" -v seconds="$4" '
-    $1 ~ /^[0-9]+:[0-9][0-9]$/ {
-      total += $2
-      if ($2 > limit || (rows < 5 && $2 + $3 + $4 > 0)) wrong = 1
-      if ($2 > 0) last = rows
-      rows += 1
-    }
-    END { exit wrong || total != birds || rows != seconds || last < rows - 5 || last == rows - 1 }
-  ' sheet || { echo "the sheet is wrong for $1 birds at $2 in $length"; exit 1; }
+  awk -v birds="$1" -v limit="$3" -v frames=$((25 * $4)) -f "$(dirname "$0")/check_sheet.awk" sheet ||
+    { echo "the sheet is wrong for $1 birds at $2 in $length"; exit 1; }
 }
 
 check 3000 expert 25 127

@@ -1,7 +1,7 @@
 #!/bin/sh
 # Removes or changes a frame of a long clip while the rest are being saved. The run has to exit with
 # 1, name the frame and leave no answers. The very last frame can't be caught reliably from outside,
-# so src/main.tests removes that one.
+# so src/command/damage.tests removes that one.
 set -eu
 
 last=clip/frames/004224.ppm
