@@ -1,4 +1,4 @@
-// Compares the whole report with a slow model's, which is written from the ticket's words alone.
+// Compares the whole report with a slow model's, which shares no code with the program.
 import sim
 import ./counts
 import ./sample_sheets { Dives, made_up }

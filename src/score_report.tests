@@ -5,7 +5,7 @@ fn report(csv: Str, answers: Str) -> Text {
   text(counts.parse(csv, sheet.totals.length), sheet)
 }
 
-test "blanks, ties and a stretch that nobody has are reported as the ticket shows" {
+test "blanks, ties and a stretch that nobody has are reported word for word" {
   csv = "\u{feff}Name,00:06,0:07,0:09,0:10,End\r\n\"Lee, Sam\",0,7,,10,12\r\n,,,,,\r\n"
     + "Zoë , 0 ,5,6,,12\r\nKit,,4,,,11\r\n\r\nMo,1,5,6,,14\r\n"
   expected = """

@@ -24,7 +24,7 @@ fn frames_of(cues: [Cue], move: Move) -> List<Int> {
   frames
 }
 
-// Plays a timetable with no move held up, and checks it against the ticket and the Roost's rules.
+// Plays a timetable with no move held up, and checks it against README.md and the Roost's rules.
 fn expect_playable(flock_size: FlockSize, difficulty: Difficulty, seconds: Int, seed: Int) {
   cues = timetable_for(flock_size, difficulty, seconds, seed)
   usual = usual_script(flock_size, difficulty, seed)

@@ -1,5 +1,5 @@
 #!/bin/sh
-# Scores the ticket's five volunteers against the sheet that the built program prints for 2,000 birds.
+# Scores five volunteers against the sheet that the built program prints for 2,000 birds.
 set -eu
 
 "$PROGRAM" --birds 2000 --difficulty expert > answers.txt
