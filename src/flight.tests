@@ -1,9 +1,19 @@
 import shading { Vec3 }
 import ./chimney { project }
+import ./sample_flights { flown }
 
 // A small flock, as generated tests can afford.
 data SmallSetup { flock_size: SmallFlock, chimney: Chimney, difficulty: Difficulty, seed: Int }
 type SmallFlock = Int where 1 <= it <= 12
+
+fn SmallSetup.setup(self, length: Length? = none) -> Setup {
+  Setup { flock_size: @flock_size, chimney: @chimney, difficulty: @difficulty, seed: @seed, length }
+}
+
+// Returns the dives that are planned, in order, and those that are flown.
+fn cues_and_routes(setup: Setup) -> (List<Cue>, List<Route>) {
+  (Flight(setup).cues.reversed(), play(setup, _ => {}).routes)
+}
 
 // Watches a clip as a perfect observer would, from the birds' positions alone, and compares what it
 // sees with the record.
@@ -50,8 +60,7 @@ fn observe(setup: Setup) {
 
 test "the record agrees with what the birds are seen to do" (small: SmallSetup) {
   set_time_limit(120s)
-  SmallSetup { flock_size, chimney, difficulty, seed } = small
-  observe(Setup { flock_size, chimney, difficulty, seed })
+  observe(small.setup())
 }
 
 test "it also agrees in a flock that's large enough to reach the entry limit" {
@@ -63,8 +72,7 @@ test "it also agrees in a flock that's large enough to reach the entry limit" {
 
 test "a small flock fills the length that it's given" (small: SmallSetup) {
   set_time_limit(120s)
-  SmallSetup { flock_size, chimney, difficulty, seed } = small
-  observe(Setup { flock_size, chimney, difficulty, seed, length: Length { seconds: each(20, 45) } })
+  observe(small.setup(Length { seconds: each(20, 45) }))
 }
 
 test "the most birds that fit in a length all go in, and no dive is held up" {
@@ -75,9 +83,9 @@ test "the most birds that fit in a length all go in, and no dive is held up" {
   setup = Setup { flock_size, chimney: :mill, difficulty, seed: each(1..4), length }
   observe(setup)
 
-  cues = Flight(setup).cues.reversed()
+  (cues, routes) = cues_and_routes(setup)
   var at_rim = approach_frames
-  for index, route in play(setup, _ => {}).routes {
+  for index, route in routes {
     at_rim += cues[index].wait_frames
     expect route.at_rim == at_rim and route.move == cues[index].move
   }
@@ -86,16 +94,8 @@ test "the most birds that fit in a length all go in, and no dive is held up" {
 test "the birds of a full clip don't go in by volleys" {
   set_time_limit(120s)
   (difficulty, flock_size) = each((Difficulty.expert, 1325), (:hard, 795))
-  setup = Setup {
-    flock_size,
-    chimney: :school,
-    difficulty,
-    seed: 1,
-    length: Length { seconds: 60 },
-  }
-
   var by_frame = Map<Int, Int>()
-  for route in play(setup, _ => {}).routes {
+  for route in flown(flock_size, :school, difficulty, length: Length { seconds: 60 }).routes {
     if route.move is :entry { by_frame.increment(route.at_rim) }
   }
 
@@ -104,10 +104,7 @@ test "the birds of a full clip don't go in by volleys" {
 
 test "the script is flown in order, and no dive comes early" (small: SmallSetup) {
   set_time_limit(120s)
-  SmallSetup { flock_size, chimney, difficulty, seed } = small
-  setup = Setup { flock_size, chimney, difficulty, seed }
-  cues = Flight(setup).cues.reversed()
-  routes = play(setup, _ => {}).routes
+  (cues, routes) = cues_and_routes(small.setup())
   expect routes.map(route => route.move) == cues.map(cue => cue.move)
 
   var previous = approach_frames

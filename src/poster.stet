@@ -175,21 +175,3 @@ fn bar(second: Second, moments: [Second], scale: Scale) -> Html {
   x = (second.number % seconds_per_chart) * bar_step + bar_step / 2
   "<g transform='translate({x} 0)'>{parts}</g>"
 }
-
-test "the picture shows each second's true entries, and a track for each bird in a moment" {
-  played = flight.play(
-    flight.Setup { flock_size: 120, chimney: :mill, difficulty: :easy, seed: 1 },
-    _ => {},
-  )
-  seconds = true_counts.seconds(played)
-  expect seconds.size > seconds_per_chart
-
-  page = svg(played)
-  labels =
-    page.split_text("class='entries'").list()[1..].map(rest => rest.cut('>').1?.cut('<').0.to_int())
-  expect labels.filter_map(label => label)
-    == seconds.map(second => Int(second.count.entries)).filter(entries => entries > 0)
-  expect page.count("<polyline")
-    == true_counts.confusing_moments(seconds).sum(moment => moment.apparent_entries())
-  expect page.count("<circle") == 5
-}

@@ -2,9 +2,9 @@
 // limit's line.
 import ./chimney { Chimney }
 import ./difficulty { Difficulty }
-import ./flight { Setup }
 import ./length { Length }
 import ./outlines
+import ./sample_flights { flown }
 
 data Point { x: F64, y: F64 }
 
@@ -57,12 +57,27 @@ fn bar_colors(column: Str, bird_height: F64) -> List<Text> {
   colors
 }
 
+test "the picture shows each second's true entries, and a track for each bird in a moment" {
+  played = flown(120, :mill, :easy)
+  seconds = true_counts.seconds(played)
+  expect seconds.size > seconds_per_chart
+
+  page = svg(played)
+  labels =
+    page.split_text("class='entries'").list()[1..].map(rest => rest.cut('>').1?.cut('<').0.to_int())
+  expect labels.filter_map(label => label)
+    == seconds.map(second => Int(second.count.entries)).filter(entries => entries > 0)
+  expect page.count("<polyline")
+    == true_counts.confusing_moments(seconds).sum(moment => moment.apparent_entries())
+  expect page.count("<circle") == 5
+}
+
 test "each bar shows its second's entries, false dives and passes, in the legend's colors" {
   set_time_limit(120s)
 
   // The easy clip is long enough to need a second chart.
   (difficulty, limit) = each((Difficulty.easy, 3), (:expert, 25))
-  played = flight.play(Setup { flock_size: 120, chimney: :mill, difficulty, seed: 1 }, _ => {})
+  played = flown(120, :mill, difficulty)
   page = svg(played)
   expect Set.of(Move.all.map(move => legend_color(page, move))).size == 3
 
@@ -90,7 +105,7 @@ test "the charts say what their bars and their lines stand for" {
   set_time_limit(120s)
   (flock_size, difficulty, limit) =
     each((120, Difficulty.easy, 3), (20, :medium, 8), (200, :hard, 15), (20, :expert, 25))
-  played = flight.play(Setup { flock_size, chimney: :school, difficulty, seed: 1 }, _ => {})
+  played = flown(flock_size, :school, difficulty)
   page = svg(played)
   expect not page.contains("True entries per second")
   expect between(page, ">Birds reaching the rim each second</text>", "</text>")
@@ -106,8 +121,7 @@ test "the charts say what their bars and their lines stand for" {
 }
 
 test "a long clip's charts lie one below another, inside the picture" {
-  page =
-    svg(flight.play(Setup { flock_size: 120, chimney: :mill, difficulty: :easy, seed: 1 }, _ => {}))
+  page = svg(flown(120, :mill, :easy))
   [first, second] =
     charts_in(page).map(group => number_between(group, " ", ")")) else panic("it has two")
   expect second - first > F64(tallest_bar) and second < number_between(page, `height="`, `"`)
@@ -125,7 +139,7 @@ fn move_shown(line: Str) -> Move {
 
 test "each card has its moment's numbers, and each track has the color of what it shows" {
   (chimney, centimeters) = each((Chimney.house, 90), (:school, 160), (:mill, 240))
-  played = flight.play(Setup { flock_size: 60, chimney, difficulty: :hard, seed: 2 }, _ => {})
+  played = flown(60, chimney, :hard, seed: 2)
   page = svg(played)
   for line in [1, 3, 4] {
     expect page.contains(">{sheet_writer.text(played).lines()[line]}<")
@@ -170,28 +184,18 @@ fn expect_clear_text(page: Str) {
 test "no text is cut off or overlaps anything in a real clip's picture" {
   set_time_limit(120s)
   (flock_size, difficulty) = (each(1, 200), each(Difficulty.all))
-  setup = Setup { flock_size, chimney: :school, difficulty, seed: Int.min_value() }
-  expect_clear_text(svg(flight.play(setup, _ => {})))
+  expect_clear_text(svg(flown(flock_size, :school, difficulty, seed: Int.min_value())))
 }
 
 test "the options end with the length, and still fit in the picture" {
-  length = Length { seconds: 600 }
-  setup = Setup {
-    flock_size: 2,
-    chimney: :school,
-    difficulty: :medium,
-    seed: Int.min_value(),
-    length,
-  }
-
-  page = svg(flight.play(setup, _ => {}))
+  page = svg(flown(2, :school, :medium, seed: Int.min_value(), length: Length { seconds: 600 }))
   expect page.contains(" --seed {Int.min_value()} --length 10:00</text>")
   expect_clear_text(page)
 }
 
 test "no text is cut off or overlaps anything when every second is as busy as the busiest" {
   difficulty = each(Difficulty.all)
-  played = flight.play(Setup { flock_size: 1, chimney: :school, difficulty, seed: 1 }, _ => {})
+  played = flown(1, :school, difficulty)
 
   // With no feints, the line is level with the bars' tops. The badges go on the seconds that are
   // nearest to the caption, the limit's labels and the chart above. The last chart has one bar.

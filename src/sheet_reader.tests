@@ -1,4 +1,4 @@
-import ./flight { Setup }
+import ./sample_flights { flown }
 import ./sample_sheets { Dives, made_up, twelve_birds }
 import ./true_counts
 
@@ -9,7 +9,7 @@ test "a sheet reads back as the clip that was flown" {
     (40, Difficulty.hard, Int.min_value()),
     (90, :expert, 5),
   )
-  played = flight.play(Setup { flock_size, chimney: :house, difficulty, seed }, _ => {})
+  played = flown(flock_size, :house, difficulty, seed)
   seconds = true_counts.seconds(played)
   text = sheet_writer.text(played)
 

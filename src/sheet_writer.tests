@@ -1,5 +1,6 @@
 import ./difficulty { Difficulty }
 import ./roost { Move }
+import ./sample_flights { flown }
 
 fn Flight.dives(self, move: Move, second: Int) -> Int {
   @routes.count(route => route.move == move and route.at_rim / 25 == second)
@@ -7,7 +8,7 @@ fn Flight.dives(self, move: Move, second: Int) -> Int {
 
 test "the totals and each row are those of the dives that were flown" {
   (difficulty, limit) = each((Difficulty.easy, 3), (:medium, 8), (:hard, 15), (:expert, 25))
-  played = flight.play(Setup { flock_size: 60, chimney: :house, difficulty, seed: 2 }, _ => {})
+  played = flown(60, :house, difficulty, seed: 2)
   length = (played.roost.frame + 1) / 25
   lines = text(played).lines().map(line => "{line}")
 
@@ -32,8 +33,7 @@ test "the totals and each row are those of the dives that were flown" {
 }
 
 test "the moments are listed by rank, each with its own time and numbers" {
-  played =
-    flight.play(Setup { flock_size: 60, chimney: :house, difficulty: :hard, seed: 2 }, _ => {})
+  played = flown(60, :house, :hard, seed: 2)
   var expected = "\nMost confusing moments\n"
   for index, moment in true_counts.confusing_moments(true_counts.seconds(played)) {
     reached = Move.all.sum(move => played.dives(move, moment.number))

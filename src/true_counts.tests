@@ -1,9 +1,9 @@
 import ./difficulty { Difficulty }
-import ./flight { Setup }
+import ./sample_flights { flown }
 
 test "each second matches a plain count of the dives" (difficulty: Difficulty, seed: Int) {
   set_time_limit(120s)
-  played = flight.play(Setup { flock_size: 15, chimney: :house, difficulty, seed }, _ => {})
+  played = flown(15, :house, difficulty, seed)
   frames_of = played.routes.map(route => (route.move, route.at_rim))
   entries = frames_of.filter(dive => dive.0 is :entry).map(dive => dive.1)
   all = seconds(played)
