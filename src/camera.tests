@@ -6,11 +6,15 @@ fn camera_at(chimney: Chimney, resolution: Resolution) -> Camera {
   Camera(Setup { flock_size: 1, chimney, difficulty: :expert, seed: 1 }, resolution)
 }
 
+// A bird that's flying level, to the right, and banking.
+fn level_bird(position: Vec3) -> Bird {
+  Bird { position, velocity: vec3(6, 0, 0), acceleration: vec3(0, 0, 10), quirk: 0 }
+}
+
 // Returns how many pixels a bird at this position changes.
 fn Camera.pixels_of(self, position: Vec3) -> Int {
-  bird = Bird { position, velocity: vec3(6, 0, 0), acceleration: vec3(0, 0, 10), quirk: 0 }
   empty = @draw(Shot { frame: 0, birds: [] })
-  drawn = @draw(Shot { frame: 0, birds: [bird] })
+  drawn = @draw(Shot { frame: 0, birds: [level_bird(position)] })
   var changed = 0
   for y in 0..drawn.resolution.height {
     for x in 0..drawn.resolution.width {
@@ -36,13 +40,18 @@ test "a bird at the picture's edge is cut off" {
   expect camera.pixels_of(each(vec3(30, 2, 0), vec3(-30, 2, 0), vec3(0, 50, 0))) == 0
 }
 
-test "the clock shows the second that the answer sheet uses" {
-  image = camera_at(:school, :tiny).draw(Shot { frame: 25 * 72 + each(0, 24), birds: [] })
+// Returns the clock's five rows in a tiny picture, with a # for each pixel that's lit.
+fn clock_dots(image: Picture, width: Size) -> Text {
   rows = List.filled_by(5, y => {
-    List.filled_by(15, x => if image.at(3 + x, 82 + y) == clock_color { "#" } else { "." }).join("")
+    List.filled_by(width, x => if image.at(3 + x, 82 + y) == clock_color { "#" } else { "." })
   })
 
-  expect rows.join("\n") == """
+  rows.map(row => row.join("")).join("\n")
+}
+
+test "the clock shows the second that the answer sheet uses" {
+  image = camera_at(:school, :tiny).draw(Shot { frame: 25 * 72 + each(0, 24), birds: [] })
+  expect clock_dots(image, width: 15) == """
     .#.......#..###
     ##...#..##....#
     .#.......#..###
@@ -112,14 +121,7 @@ test "every size shows a bird at the same place in the scene" {
     each((Resolution.tiny, 160), (:small, 640), (:medium, 960), (:large, 1280), (:full, 1920))
   height = width * 9 / 16
   camera = Camera { chimney: :school, backdrop: Picture.shaded(resolution, _ => shading.white) }
-  bird = Bird {
-    position: vec3(4.5, 2.1, 0),
-    velocity: vec3(6, 0, 0),
-    acceleration: vec3(0, 0, 10),
-    quirk: 0,
-  }
-
-  image = camera.draw(Shot { frame: 0, birds: [bird] })
+  image = camera.draw(Shot { frame: 0, birds: [level_bird(vec3(4.5, 2.1, 0))] })
   expect image.ppm().starts_with("P6\n{width} {height}\n255\n")
 
   // The bird is a quarter of the scene's width right of the chimney, and as far above the bottom.
@@ -130,11 +132,7 @@ test "every size shows a bird at the same place in the scene" {
 test "the clock has every digit" {
   var image = Picture.shaded(:tiny, _ => shading.black)
   draw_clock(edit image, "0123456789")
-  rows = List.filled_by(5, y => {
-    List.filled_by(39, x => if image.at(3 + x, 82 + y) == clock_color { "#" } else { "." }).join("")
-  })
-
-  expect rows.join("\n") == """
+  expect clock_dots(image, width: 39) == """
     ###..#..###.###.#.#.###.###.###.###.###
     #.#.##....#...#.#.#.#...#.....#.#.#.#.#
     #.#..#..###.###.###.###.###...#.###.###
@@ -147,9 +145,8 @@ test "a bird stands out against the darkest sky" {
   camera = camera_at(:school, :small)
   for height in 1..=7 {
     position = vec3(0, F32(height), 0)
-    bird = Bird { position, velocity: vec3(6, 0, 0), acceleration: vec3(0, 0, 10), quirk: 0 }
     y = camera.backdrop.resolution.to_pixel(position.xy()).y.to_int_clamped(0, 359)
-    body = camera.draw(Shot { frame: 0, birds: [bird] }).at(320, y)
+    body = camera.draw(Shot { frame: 0, birds: [level_bird(position)] }).at(320, y)
     expect 2 * body.sum(level => Int(level)) < camera.backdrop.at(320, y).sum(level => Int(level))
   }
 }
